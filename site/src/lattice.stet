@@ -1,0 +1,74 @@
+// The honeycomb of cells that the oils lie on. Neighbors are 1.0 apart, and y runs down.
+//
+// The cells are numbered along one long thread, which is wound into rows and then joined end to
+// end. A row takes 216 and a half cells, so each is offset from the last by half a cell. That gives
+// every cell six neighbors at the same six steps along the thread, and the film has no edges.
+import shading { Vec2, round, vec2 }
+
+pub const cell_count = 32768
+pub const border_count = cell_count * 3
+
+const cells_in_two_rows = 433
+const row_count = 151
+const row_height: F32 = 0.8660254
+
+// The rectangle in which no cell appears twice.
+pub const size: Vec2 = vec2(215, F32(row_count - 1) * row_height)
+
+pub type Cell = Int where 0 <= it < cell_count
+
+// A cell's sides are numbered clockwise, starting with the one on its right.
+pub type Side = Int where 0 <= it < 6
+
+// Where two cells meet. Each cell owns the borders on its sides 0, 1 and 2.
+pub type Border = Int where 0 <= it < border_count
+
+const steps: [u16; 6] = [1, 217, 216, cell_count - 1, cell_count - 217, cell_count - 216]
+
+pub inline fn neighbor(cell: Cell, side: Side) -> Cell { (cell + steps[side]) % cell_count }
+
+pub inline fn owner(border: Border) -> Cell { border % cell_count }
+
+// The cell that's across a border from its owner.
+pub inline fn partner(border: Border) -> Cell { neighbor(owner(border), border / cell_count) }
+
+pub fn border_on(cell: Cell, side: Side) -> Border {
+  claim if side < 3 {
+    owner(result) == cell and partner(result) == neighbor(cell, side)
+  }
+
+  claim if side >= 3 {
+    partner(result) == cell and owner(result) == neighbor(cell, side)
+  }
+
+  if side < 3 { side * cell_count + cell } else { (side - 3) * cell_count + neighbor(cell, side) }
+}
+
+pub fn center_of(cell: Cell) -> Vec2 {
+  vec2(F32(cell * 2 % cells_in_two_rows) / 2, F32(cell * 2 / cells_in_two_rows) * row_height)
+}
+
+// The nearest cell in the nearest row. Outside the rectangle, the film repeats.
+pub fn cell_at(at: Vec2) -> Cell {
+  along_thread = round(round(at.y / row_height) * (F32(cells_in_two_rows) / 2) + at.x)
+  (along_thread + cell_count).to_int_clamped(0, cell_count * 3) % cell_count
+}
+
+// The cells that a circle covers. It stops at the rectangle's edges, as a brush should.
+pub fn cells_within(center: Vec2, radius: F32) -> List<Cell> {
+  top = ((center.y - radius) / row_height).to_int_clamped(0, row_count)
+  bottom = ((center.y + radius) / row_height).to_int_clamped(0, row_count)
+  left = (center.x - radius).to_int_clamped(0, cells_in_two_rows)
+  right = (center.x + radius).to_int_clamped(0, cells_in_two_rows)
+
+  var cells = List<Cell>()
+  for row in top..=bottom {
+    for cell in row_start(row) + left..min(row_start(row) + right + 1, row_start(row + 1)) {
+      if (center_of(cell) - center).length() <= radius { cells.push(cell) }
+    }
+  }
+
+  cells
+}
+
+fn row_start(row: Size) -> Size { min((row * cells_in_two_rows + 1) / 2, cell_count) }

@@ -1,0 +1,29 @@
+import math { tau }
+import shading { direction }
+
+test "a cell's neighbors lie one step away, clockwise from its right" {
+  cell = cell_at(vec2(each(40.0, 100.5), each(30.0, 31.0)))
+  for side in 0..6 {
+    offset = center_of(neighbor(cell, side)) - center_of(cell)
+    expect (offset - direction(F32(side) * tau / 6)).length() < 0.001
+  }
+}
+
+test "a cell is its neighbor's neighbor" (cell: Cell, side: Side) {
+  expect neighbor(neighbor(cell, side), (side + 3) % 6) == cell
+}
+
+test "every cell is found at its own center, and near it" {
+  for cell in 0..cell_count {
+    expect cell_at(center_of(cell)) == cell
+    expect cell_at(center_of(cell) + vec2(-0.4, 0.4)) == cell
+  }
+}
+
+test "a circle covers just the cells inside it, even at an edge" {
+  center = vec2(each(-30.0, 0.0, 77.3, 216.0), each(-2.0, 50.2, 131.0, 400.0))
+  inside = List
+    .filled_by(cell_count, cell => Cell(cell))
+    .filter(cell => (center_of(cell) - center).length() <= 9.5)
+  expect cells_within(center, 9.5) == inside
+}
