@@ -1,0 +1,137 @@
+// The film of oil, and the swap that's the only way for oil to move in it. Other modules can't
+// write a Film's fields, so the claims here hold whatever they ask for.
+import ./cost { Drops, Ties, capacity, contrast_weight, max_ties, tie_weight }
+import ./lattice { Border, Cell, border_count, cell_count, neighbor, owner, partner }
+import ./plate { Plate }
+
+// The drops of gold that a border's owner gives its partner, for as many of ink. If it's negative,
+// they go the other way.
+pub type Trade = Int where -capacity <= it <= capacity
+
+pub type Film {
+  pub readonly gold: List<Drops>,
+  pub readonly ties: List<Ties>,
+  pub readonly is_post: List<Bool>,
+} where gold.size == cell_count and ties.size == border_count and is_post.size == cell_count
+
+// A perfectly mixed film, with this much gold in every cell.
+pub fn Film.new(gold: Drops) -> Film {
+  Film {
+    gold: List.filled(cell_count, gold),
+    ties: List.filled(border_count, 0),
+    is_post: List.filled(cell_count, false),
+  }
+}
+
+pub spec fn Film.total_gold(self) -> Int { @gold.sum(gold => Int(gold)) }
+
+pub spec fn Film.total_ink(self) -> Int { @gold.sum(gold => capacity - Int(gold)) }
+
+// No post has come, gone or moved, and the oil under each is as it was.
+pub spec fn Film.has_posts_of(self, earlier: Film) -> Bool {
+  @is_post == earlier.is_post
+    and every cell in 0..cell_count { not @is_post[cell] or @gold[cell] == earlier.gold[cell] }
+}
+
+pub fn Film.set_post(edit self, cell: Cell, is_there: Bool) {
+  claim @is_post[cell] == is_there
+  claim every other in 0..cell_count { other == cell or @is_post[other] == (old @is_post)[other] }
+  claim @gold == old @gold
+
+  @is_post[cell] = is_there
+}
+
+// Every part of the film's cost that a swap across this border can change.
+pub spec fn Film.local_cost(self, plate: Plate, border: Border) -> Int {
+  (giver, taker) = (owner(border), partner(border))
+  counted_twice = cost.of_contrast(@gold[giver], @gold[taker])
+  @cost_around(plate, giver)
+    + @cost_around(plate, taker)
+    - counted_twice
+    + cost.of_ties(@ties[border])
+}
+
+spec fn Film.cost_around(self, plate: Plate, cell: Cell) -> Int {
+  cost.of_cell(@gold[cell], plate.heat(cell), plate.lure(cell))
+    + cost.of_contrast(@gold[cell], @gold[neighbor(cell, 0)])
+    + cost.of_contrast(@gold[cell], @gold[neighbor(cell, 1)])
+    + cost.of_contrast(@gold[cell], @gold[neighbor(cell, 2)])
+    + cost.of_contrast(@gold[cell], @gold[neighbor(cell, 3)])
+    + cost.of_contrast(@gold[cell], @gold[neighbor(cell, 4)])
+    + cost.of_contrast(@gold[cell], @gold[neighbor(cell, 5)])
+}
+
+// Makes the trade if it doesn't raise the local cost. Warm cells also put up with a rise, by more
+// the warmer they are and the greater their `luck`.
+pub inline fn Film.try_swap(edit self, plate: Plate, border: Border, trade: Trade, luck: u16) {
+  spec is_cold = plate.heat(owner(border)) == 0 and plate.heat(partner(border)) == 0
+
+  claim @total_gold() == old @total_gold() and @total_ink() == old @total_ink()
+  claim @has_posts_of(old self)
+  claim if is_cold { @local_cost(plate, border) <= old @local_cost(plate, border) }
+
+  if not @can_swap(border, trade) { return }
+  heat = Int(plate.heat(owner(border)))
+  if @rise(plate, border, trade) <= heat * heat * 64 * luck { @swap(border, trade) }
+}
+
+// Neither cell is a post, and both have the drops to give.
+inline fn Film.can_swap(self, border: Border, trade: Trade) -> Bool {
+  (giver, taker) = (owner(border), partner(border))
+  not @is_post[giver]
+    and not @is_post[taker]
+    and 0 <= Int(@gold[giver]) - trade <= capacity
+    and 0 <= Int(@gold[taker]) + trade <= capacity
+    and -max_ties <= Int(@ties[border]) + trade <= max_ties
+}
+
+inline fn Film.swap(edit self, border: Border, trade: Trade) {
+  proved require @can_swap(border, trade)
+
+  (giver, taker) = (owner(border), partner(border))
+  (@gold[giver], @gold[taker]) =
+    (Drops(Int(@gold[giver]) - trade), Drops(Int(@gold[taker]) + trade))
+  @ties[border] = Ties(Int(@ties[border]) + trade)
+}
+
+// How much a trade would add to the local cost, with the squares multiplied out.
+inline fn Film.rise(self, plate: Plate, border: Border, trade: Trade) -> Int {
+  proved require @can_swap(border, trade)
+
+  @rise_in_cell(plate, owner(border), -trade)
+    + @rise_in_cell(plate, partner(border), trade)
+    + @slope_between_cells(border) * trade
+    + (14 * contrast_weight + tie_weight) * trade * trade
+}
+
+inline fn Film.rise_in_cell(self, plate: Plate, cell: Cell, gain: Trade) -> Int {
+  proved require 0 <= Int(@gold[cell]) + gain <= capacity
+
+  (gold, heat, lure) = (@gold[cell], plate.heat(cell), plate.lure(cell))
+  cost.of_cell(Drops(Int(gold) + gain), heat, lure) - cost.of_cell(gold, heat, lure)
+}
+
+// About how much the local cost rises for the first drop that's traded across a border.
+pub inline fn Film.slope(self, plate: Plate, border: Border) -> Int {
+  (giver, taker) = (owner(border), partner(border))
+  cost.slope_of_cell(@gold[taker], plate.heat(taker), plate.lure(taker))
+    - cost.slope_of_cell(@gold[giver], plate.heat(giver), plate.lure(giver))
+    + @slope_between_cells(border)
+}
+
+// The part of the slope that comes from contrast and from ties.
+inline fn Film.slope_between_cells(self, border: Border) -> Int {
+  2 * contrast_weight * (
+    @lead_over_neighbors(partner(border)) - @lead_over_neighbors(owner(border))
+  ) + 2 * tie_weight * Int(@ties[border])
+}
+
+inline fn Film.lead_over_neighbors(self, cell: Cell) -> Int {
+  6 * Int(@gold[cell])
+    - @gold[neighbor(cell, 0)]
+    - @gold[neighbor(cell, 1)]
+    - @gold[neighbor(cell, 2)]
+    - @gold[neighbor(cell, 3)]
+    - @gold[neighbor(cell, 4)]
+    - @gold[neighbor(cell, 5)]
+}
