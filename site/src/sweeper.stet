@@ -1,0 +1,45 @@
+// Offers swaps to the film, one border after another. The film decides which to take.
+import random
+import ./cost { Heat, capacity, contrast_weight }
+import ./film { Film, Trade }
+import ./lattice { Border, border_count, owner }
+import ./plate { Plate }
+
+// Dividing the slope by about 25 weights would give the cheapest trade. This overshoots that by
+// half, which still lowers the cost, and lets a pattern settle several times sooner.
+const stiffness = 17 * contrast_weight
+
+// The borders are visited in a shuffled order, since going row by row would itself comb the
+// stripes.
+pub type Sweeper { order: List<Border>, dice: u32 }
+
+pub fn Sweeper.new(seed: u32) -> Sweeper {
+  var order = List.filled_by(border_count, border => Border(border)), rng = random.new(seed)
+  rng.shuffle(edit order)
+  Sweeper { order, dice: seed }
+}
+
+// Offers one swap at every border.
+pub fn Sweeper.sweep(edit self, edit film: Film, plate: Plate) {
+  claim film.total_gold() == old film.total_gold() and film.total_ink() == old film.total_ink()
+  claim film.has_posts_of(old film)
+
+  var dice = @dice
+  for border in @order {
+    invariant film.total_gold() == old film.total_gold()
+      and film.total_ink() == old film.total_ink()
+    invariant film.has_posts_of(old film)
+
+    dice = dice *% 1664525 +% 1013904223
+    trade = propose(film.slope(plate, border), plate.heat(owner(border)), u8(dice >> 24))
+    film.try_swap(plate, border, trade, u16.wrap(dice >> 8))
+  }
+
+  @dice = dice
+}
+
+// A trade that heads downhill, and that heat shakes by up to a third of a drop for each degree.
+inline fn propose(slope: Int, heat: Heat, roll: u8) -> Trade {
+  shake = (2 * Int(roll) - 255) * heat / 768
+  (shake - slope / stiffness).clamp(-capacity, capacity)
+}
