@@ -33,6 +33,14 @@ pub spec fn Film.has_posts_of(self, earlier: Film) -> Bool {
     and every cell in 0..cell_count { not @is_post[cell] or @gold[cell] == earlier.gold[cell] }
 }
 
+// Nothing has changed but a border's ties, and the two cells that share it.
+pub spec fn Film.differs_only_at(self, border: Border, earlier: Film) -> Bool {
+  (every other in 0..border_count { other == border or @ties[other] == earlier.ties[other] })
+    and every cell in 0..cell_count {
+      cell == owner(border) or cell == partner(border) or @gold[cell] == earlier.gold[cell]
+    }
+}
+
 pub fn Film.set_post(edit self, cell: Cell, is_there: Bool) {
   claim @is_post[cell] == is_there
   claim every other in 0..cell_count { other == cell or @is_post[other] == (old @is_post)[other] }
@@ -68,6 +76,7 @@ pub inline fn Film.try_swap(edit self, plate: Plate, border: Border, trade: Trad
 
   claim @total_gold() == old @total_gold() and @total_ink() == old @total_ink()
   claim @has_posts_of(old self)
+  claim @differs_only_at(border, old self)
   claim if is_cold { @local_cost(plate, border) <= old @local_cost(plate, border) }
 
   if not @can_swap(border, trade) { return }

@@ -10,3 +10,7 @@ pub fn Plate.new(oven: Heat) -> Plate { Plate { oven, lures: List.filled(cell_co
 pub inline fn Plate.heat(self, _: Cell) -> Heat { @oven }
 
 pub inline fn Plate.lure(self, cell: Cell) -> Lure { @lures[cell] }
+
+pub spec fn Plate.is_cold(self) -> Bool {
+  every cell in 0..cell_count { @heat(cell) == 0 }
+}

@@ -4,6 +4,7 @@ import ./cost { Heat, capacity, contrast_weight }
 import ./film { Film, Trade }
 import ./lattice { Border, border_count, owner }
 import ./plate { Plate }
+import ./whole_cost
 
 // Dividing the slope by about 25 weights would give the cheapest trade. This overshoots that by
 // half, which still lowers the cost, and lets a pattern settle several times sooner.
@@ -23,16 +24,21 @@ pub fn Sweeper.new(seed: u32) -> Sweeper {
 pub fn Sweeper.sweep(edit self, edit film: Film, plate: Plate) {
   claim film.total_gold() == old film.total_gold() and film.total_ink() == old film.total_ink()
   claim film.has_posts_of(old film)
+  claim if plate.is_cold() { whole_cost.of(film, plate) <= whole_cost.of(old film, plate) }
 
   var dice = @dice
   for border in @order {
     invariant film.total_gold() == old film.total_gold()
       and film.total_ink() == old film.total_ink()
     invariant film.has_posts_of(old film)
+    invariant if plate.is_cold() { whole_cost.of(film, plate) <= whole_cost.of(old film, plate) }
+
+    spec before = film
 
     dice = dice *% 1664525 +% 1013904223
     trade = propose(film.slope(plate, border), plate.heat(owner(border)), u8(dice >> 24))
     film.try_swap(plate, border, trade, u16.wrap(dice >> 8))
+    proof whole_cost.follows_local_cost(before, film, plate, border)
   }
 
   @dice = dice
