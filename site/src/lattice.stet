@@ -10,7 +10,7 @@ pub const border_count = cell_count * 3
 
 const cells_in_two_rows = 433
 const row_count = 151
-const row_height: F32 = 0.8660254
+pub const row_height: F32 = 0.8660254
 
 // The rectangle in which no cell appears twice.
 pub const size: Vec2 = vec2(215, F32(row_count - 1) * row_height)
@@ -52,6 +52,12 @@ pub fn center_of(cell: Cell) -> Vec2 {
 pub fn cell_at(at: Vec2) -> Cell {
   along_thread = round(round(at.y / row_height) * (F32(cells_in_two_rows) / 2) + at.x)
   (along_thread + cell_count).to_int_clamped(0, cell_count * 3) % cell_count
+}
+
+// The center of that cell, or of the repeat of it that's here.
+pub fn snapped(at: Vec2) -> Vec2 {
+  row = round(at.y / row_height)
+  vec2(round(at.x + row / 2) - row / 2, row * row_height)
 }
 
 // The cells that a circle covers. It stops at the rectangle's edges, as a brush should.

@@ -17,6 +17,7 @@ test "every cell is found at its own center, and near it" {
   for cell in 0..cell_count {
     expect cell_at(center_of(cell)) == cell
     expect cell_at(center_of(cell) + vec2(-0.4, 0.4)) == cell
+    expect snapped(center_of(cell) + vec2(-0.4, 0.4)) == center_of(cell)
   }
 }
 

@@ -1,0 +1,76 @@
+// Turns the film's cells into smooth textures, from which the oil can be drawn at any size.
+import gpu
+import graphics { Frame, Texture }
+import shading { Rgba, Vec2, direction, rgba, saturate, sqrt, transparent, vec2 }
+import ./cost { Drops, half_full }
+import ./film { Film }
+import ./lattice
+
+// Each frame is blended into the last by this much, which calms the shiver of single swaps.
+const freshness: F32 = 0.3
+
+const grain_samples = 40
+const grain_radius: F32 = 8
+
+// Turning by this much each time spreads samples evenly around a point.
+const golden_angle: F32 = 2.39996
+
+pub type Relief { levels: Texture, grains: Texture }
+
+// The film at one place. `level` runs from -1 for pure ink to 1 for pure gold, and `slope` is how
+// it changes per cell. `grain` points at twice the angle of the slopes nearby, so that both sides
+// of a stripe agree, and is short where they have no one direction. `steepness` is their mean size.
+pub data Spot { level: F32, slope: Vec2, grain: Vec2, steepness: F32 }
+
+pub fn Relief.new(edit frame: Frame, film: Film) -> Relief {
+  gold = gpu.Buffer.of(film.gold)
+  levels = frame.render_to_persistent_texture(0, 645, 390, (edit pass, last_frame) => {
+    pass.fill_with_alpha(:replace, pixel => {
+      last = last_frame.sample(pixel.uv)
+      last.mix(level_and_slope(gold, pixel.uv * lattice.size), max(freshness, 1 - last.a))
+    })
+  })
+
+  grains = frame.render_to_texture(215, 130, transparent, (edit pass) => {
+    pass.fill_with_alpha(:replace, pixel => grain_and_steepness(levels, pixel.uv))
+  })
+
+  Relief { levels, grains }
+}
+
+pub fn Relief.spot(self, at: Vec2) -> Spot {
+  (levels, grains) = (@levels.sample(at / lattice.size), @grains.sample(at / lattice.size))
+  Spot { level: levels.r, slope: levels.gb(), grain: grains.rg(), steepness: grains.b }
+}
+
+// Averages the nearby cells under a bell-shaped weight. The slope is that average's derivative.
+fn level_and_slope(gold: gpu.Buffer<Drops>, at: Vec2) -> Rgba {
+  nearest = lattice.snapped(at)
+  var sum = transparent, weights = transparent
+  for row in -2..=2 {
+    for column in -2..=2 {
+      center = nearest + vec2(F32(column) + F32(row) / 2, F32(row) * lattice.row_height)
+      nearness = saturate(1 - (center - at).length_squared() / 4)
+      rise = (center - at) * (2.5 * nearness.powi(4))
+      weight = rgba(nearness.powi(5), rise.x, rise.y, 0)
+      weights += weight
+      sum += weight * (F32(gold.items()[lattice.cell_at(center)]) / half_full - 1)
+    }
+  }
+
+  level = sum.r / weights.r
+  slope = (sum.gb() - weights.gb() * level) / weights.r
+  rgba(level, slope.x, slope.y, 1)
+}
+
+fn grain_and_steepness(levels: Texture, uv: Vec2) -> Rgba {
+  var doubled = Vec2.zero(), squares: F32 = 0.001
+  for k in 0..grain_samples {
+    offset = direction(F32(k) * golden_angle) * (grain_radius * F32(k) / grain_samples)
+    slope = levels.sample(uv + offset / lattice.size).gb()
+    doubled += slope.rotate(slope)
+    squares += slope.length_squared()
+  }
+
+  rgba(doubled.x / squares, doubled.y / squares, sqrt(squares / grain_samples), 1)
+}
