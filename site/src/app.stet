@@ -30,16 +30,13 @@ task play {
     now = await Window.next_frame()
 
     // A slow machine gets a slower world, since catching up would only make its frames later.
-    unspent = min(unspent + now - last_frame, 2.25 * step_ms)
+    unspent = min(unspent + now - last_frame, 1.75 * step_ms)
     last_frame = now
     canvas = @screen else continue
-    if @has_gpu != true { continue }
+    if @has_gpu != true or unspent < step_ms { continue }
 
-    while unspent >= step_ms {
-      world.step(gentle_heat)
-      unspent -= step_ms
-    }
-
+    unspent -= step_ms
+    world.step(gentle_heat)
     graphics.resize_to_display(canvas)
     picture.draw(canvas, world)
   }

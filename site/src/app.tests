@@ -4,11 +4,11 @@ with test_tabs
 
 const canvas = css("canvas")
 
-// The window is this size so that a cell is four pixels wide.
+// The window is this size so that a cell is two pixels wide.
 fn open_film() -> BrowserTab {
   tab = open_blank_tab()
   tab.add_gpu()
-  tab.resize(860, 520)
+  tab.resize(610, 367)
   tab.visit("/")
   tab
 }
@@ -29,15 +29,15 @@ fn look_at(tab: BrowserTab, x: Int, y: Int) -> Look {
   if color.r < 80 and color.b < 140 and color.b > color.r { :ink } else { :other }
 }
 
-// Looks at every fourth pixel of a row that's 120 pixels long, which is the width of four stripes.
+// Looks at every other pixel of a row that's 60 pixels long, which is the width of four stripes.
 fn look_across(tab: BrowserTab, x: Int, y: Int) -> List<Look> {
-  List.filled_by(30, k => look_at(tab, x + k * 4, y))
+  List.filled_by(30, k => look_at(tab, x + k * 2, y))
 }
 
 test "the film opens as stripes of gold and ink" {
   tab = open_film()
   run_for(tab, 1s)
-  looks = look_across(tab, 370, 260) + look_across(tab, 370, 200)
+  looks = look_across(tab, 270, 180) + look_across(tab, 270, 130)
   expect looks.count(look => look == :gold) > 18 and looks.count(look => look == :ink) > 18
   expect not tab.is_visible("This page needs a browser with WebGPU.")
 }

@@ -1,19 +1,19 @@
 // The honeycomb of cells that the oils lie on. Neighbors are 1.0 apart, and y runs down.
 //
 // The cells are numbered along one long thread, which is wound into rows and then joined end to
-// end. A row takes 216 and a half cells, so each is offset from the last by half a cell. That gives
+// end. A row takes 306 and a half cells, so each is offset from the last by half a cell. That gives
 // every cell six neighbors at the same six steps along the thread, and the film has no edges.
 import shading { Vec2, round, vec2 }
 
-pub const cell_count = 32768
+pub const cell_count = 65536
 pub const border_count = cell_count * 3
 
-const cells_in_two_rows = 433
-const row_count = 151
+const cells_in_two_rows = 613
+const row_count = 213
 pub const row_height: F32 = 0.8660254
 
 // The rectangle in which no cell appears twice.
-pub const size: Vec2 = vec2(215, F32(row_count - 1) * row_height)
+pub const size: Vec2 = vec2(305, F32(row_count - 1) * row_height)
 
 pub type Cell = Int where 0 <= it < cell_count
 
@@ -23,7 +23,7 @@ pub type Side = Int where 0 <= it < 6
 // Where two cells meet. Each cell owns the borders on its sides 0, 1 and 2.
 pub type Border = Int where 0 <= it < border_count
 
-const steps: [u16; 6] = [1, 217, 216, cell_count - 1, cell_count - 217, cell_count - 216]
+const steps: [u16; 6] = [1, 307, 306, cell_count - 1, cell_count - 307, cell_count - 306]
 
 pub inline fn neighbor(cell: Cell, side: Side) -> Cell { (cell + steps[side]) % cell_count }
 

@@ -22,7 +22,7 @@ test "every cell is found at its own center, and near it" {
 }
 
 test "a circle covers just the cells inside it, even at an edge" {
-  center = vec2(each(-30.0, 0.0, 77.3, 216.0), each(-2.0, 50.2, 131.0, 400.0))
+  center = vec2(each(-30.0, 0.0, 77.3, 306.0), each(-2.0, 50.2, 184.0, 400.0))
   inside = List
     .filled_by(cell_count, cell => Cell(cell))
     .filter(cell => (center_of(cell) - center).length() <= 9.5)

@@ -24,14 +24,14 @@ pub data Spot { level: F32, slope: Vec2, grain: Vec2, steepness: F32 }
 
 pub fn Relief.new(edit frame: Frame, film: Film) -> Relief {
   gold = gpu.Buffer.of(film.gold)
-  levels = frame.render_to_persistent_texture(0, 645, 390, (edit pass, last_frame) => {
+  levels = frame.render_to_persistent_texture(0, 915, 550, (edit pass, last_frame) => {
     pass.fill_with_alpha(:replace, pixel => {
       last = last_frame.sample(pixel.uv)
       last.mix(level_and_slope(gold, pixel.uv * lattice.size), max(freshness, 1 - last.a))
     })
   })
 
-  grains = frame.render_to_texture(215, 130, transparent, (edit pass) => {
+  grains = frame.render_to_texture(305, 184, transparent, (edit pass) => {
     pass.fill_with_alpha(:replace, pixel => grain_and_steepness(levels, pixel.uv))
   })
 
