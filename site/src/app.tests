@@ -1,4 +1,7 @@
+import shading { Vec2, vec2 }
 import test_tabs { BrowserTab, css, open_blank_tab, open_tab, wait }
+import ./flaws { Kind }
+import ./lattice { cells_within, center_of }
 
 with test_tabs
 
@@ -9,7 +12,7 @@ fn open_film() -> BrowserTab {
   tab = open_blank_tab()
   tab.add_gpu()
   tab.resize(610, 367)
-  tab.visit("/")
+  tab.visit("/?seed=1")
   tab
 }
 
@@ -18,30 +21,82 @@ fn run_for(tab: BrowserTab, time: Duration) {
   tab.set_gpu_drawing(false)
   wait(time)
   tab.set_gpu_drawing(true)
-  wait(120ms)
+  wait(170ms)
 }
 
-type Look = gold | ink | other
+type Look = gold | ink | mint | pink | white | other
 
 fn look_at(tab: BrowserTab, x: Int, y: Int) -> Look {
-  color = tab.color_at(canvas, F64(x), F64(y))
+  // This asks for the pixel's center, since its corner may round to the pixel before.
+  color = tab.color_at(canvas, F64(x) + 0.5, F64(y) + 0.5)
+  if min(color.r, min(color.g, color.b)) > 190 { return :white }
+  if color.g > 170 and Int(color.g) > Int(color.r) + 80 { return :mint }
+  if color.b > 160 and Int(color.r) > Int(color.g) + 70 { return :pink }
   if color.r > 130 and Int(color.r) > Int(color.b) + 20 { return :gold }
   if color.r < 80 and color.b < 140 and color.b > color.r { :ink } else { :other }
 }
 
-// Looks at every other pixel of a row that's 60 pixels long, which is the width of four stripes.
-fn look_across(tab: BrowserTab, x: Int, y: Int) -> List<Look> {
-  List.filled_by(30, k => look_at(tab, x + k * 2, y))
+fn look_on_film(tab: BrowserTab, at: Vec2) -> Look {
+  look_at(tab, (at.x * 2).to_int_clamped(), (at.y * 2).to_int_clamped())
 }
 
+// Whether a place on the film is well away from the window's edges.
+fn is_in_the_clear(at: Vec2) -> Bool { 10 < at.x < 295 and 30 < at.y < 115 }
+
 test "the film opens as stripes of gold and ink" {
+  set_time_limit(120s)
   tab = open_film()
   run_for(tab, 1s)
-  looks = look_across(tab, 270, 180) + look_across(tab, 270, 130)
-  expect looks.count(look => look == :gold) > 18 and looks.count(look => look == :ink) > 18
+  expect_oil_of(tab, twin_after(1))
   expect not tab.is_visible("This page needs a browser with WebGPU.")
 }
 
 test "a browser with no GPU is told so" {
   expect open_tab("/").is_visible("This page needs a browser with WebGPU.")
+}
+
+// The same world as the page's, after as many steps as `run_for` gives it.
+fn twin_after(seconds: u8) -> World {
+  var twin = World(1)
+  for _ in 0..Int(seconds) * 60 + 10 { twin.step(gentle_heat) }
+  twin
+}
+
+test "forks and loose ends are marked where they are, and counted, and flash as they cancel" {
+  set_time_limit(120s)
+  tab = open_film()
+  run_for(tab, 3s)
+  marks = twin_after(3).marks
+  for (kind, look) in [(Kind.fork, Look.mint), (Kind.loose_end, Look.pink)] {
+    shown = marks.all
+      .filter(mark => mark.kind == kind and mark.strength == 1 and is_in_the_clear(mark.at))
+      .filter(mark => marks.ripples.all(ripple => (ripple.at - mark.at).length() > 11))
+    expect shown.size > 2 and shown.all(mark => look_on_film(tab, mark.at) == look)
+  }
+
+  flashes =
+    marks.ripples.filter(ripple => 0.24 < ripple.progress < 0.33 and is_in_the_clear(ripple.at))
+  expect flashes.size > 0 and flashes.all(ripple => look_on_film(tab, ripple.at) == :white)
+
+  in_view = marks.all.filter(mark => mark.state == :present and Lens(610.0 / 367).shows(mark.at))
+  forks = in_view.count(mark => mark.kind == :fork)
+  expect tab.texts(css(".legend li")) == [
+    "{forks} forks",
+    "{in_view.size - forks} loose ends",
+    "{marks.canceled_pairs} pairs canceled",
+  ]
+}
+
+// The twin's crests look gold and its troughs look like ink, where no mark covers them.
+fn expect_oil_of(tab: BrowserTab, twin: World) {
+  cells = cells_within(vec2(150, 90), 70)
+    .filter(
+      cell => cell % 7 == 0 and twin.marks.all.all(mark => (mark.at - center_of(cell)).length() > 4)
+    )
+    .filter(cell => twin.marks.ripples.all(ripple => (ripple.at - center_of(cell)).length() > 12))
+    .sorted_by(cell => twin.film.gold[cell])
+  for k in 0..10 {
+    expect look_on_film(tab, center_of(cells[k])) == :ink
+    expect look_on_film(tab, center_of(cells[cells.size - 1 - k])) == :gold
+  }
 }

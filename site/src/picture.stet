@@ -1,20 +1,41 @@
 // Draws the world, from the bottom up. The world keeps nothing on the GPU, so it outlives one.
 import browser
-import graphics { Frame }
-import shading { black }
+import gpu
+import graphics { Fragment, Frame, RenderPass }
+import shading { Vec2, black }
+import ./badges { badge_reach, ripple_reach }
 import ./lens { Lens }
+import ./marks { Marks }
 import ./oil
 import ./relief { Relief }
 import ./world { World }
 
-pub fn draw(canvas: HTMLCanvasElement, world: World) {
+pub fn draw(canvas: HTMLCanvasElement, lens: Lens, world: World) {
   var frame = Frame(canvas)
-  lens = Lens(F32(frame.width) / F32(frame.height))
   pixel_size = lens.camera.size.y / F32(frame.height)
   relief = Relief(edit frame, world.film)
 
   frame.render_to_screen(black, (edit pass) => {
     pass.camera = lens.camera
     pass.fill(pixel => oil.color_at(relief, lens.on_film(pixel.uv), pixel_size))
+    draw_marks(edit pass, world.marks, lens, pixel_size)
   })
 }
+
+fn draw_marks(edit pass: RenderPass, marks: Marks, lens: Lens, pixel_size: F32) {
+  pass.draw_quads(
+    gpu.Buffer.of(marks.all),
+    :alpha,
+    mark => lens.square(mark.at, badge_reach),
+    (pixel, mark) => badges.badge(mark, from_center(pixel, badge_reach), pixel_size),
+  )
+  pass.draw_quads(
+    gpu.Buffer.of(marks.ripples),
+    :alpha,
+    ripple => lens.square(ripple.at, ripple_reach),
+    (pixel, ripple) => badges.ring(ripple, from_center(pixel, ripple_reach)),
+  )
+}
+
+// Where a pixel is in a square of this radius.
+fn from_center(pixel: Fragment, radius: F32) -> Vec2 { (pixel.uv * 2 - 1) * radius }

@@ -1,16 +1,51 @@
 // The plate that the film lies on, which can heat each cell and attract either oil to it.
-import ./cost { Heat, Lure }
-import ./lattice { Cell, cell_count }
+import math { tau }
+import shading { Vec2, cos, mix, smoothstep }
+import ./cost { Heat, Lure, max_heat, max_lure, stripe_spacing }
+import ./lattice { Cell, cell_count, cells_within, center_of }
 
-// `oven` heats the whole plate evenly.
-pub type Plate { pub oven: Heat, lures: List<Lure> } where lures.size == cell_count
+// `oven` heats the whole plate evenly, and `warmth` is where a lamp has made it hotter than that.
+pub type Plate { pub oven: Heat, pub readonly warmth: List<Heat>, lures: List<Lure> }
+  where warmth.size == cell_count and lures.size == cell_count
 
-pub fn Plate.new(oven: Heat) -> Plate { Plate { oven, lures: List.filled(cell_count, 0) } }
+pub fn Plate.new(oven: Heat) -> Plate {
+  Plate { oven, warmth: List.filled(cell_count, 0), lures: List.filled(cell_count, 0) }
+}
 
-pub inline fn Plate.heat(self, _: Cell) -> Heat { @oven }
+pub inline fn Plate.heat(self, cell: Cell) -> Heat { max(@oven, @warmth[cell]) }
 
 pub inline fn Plate.lure(self, cell: Cell) -> Lure { @lures[cell] }
 
 pub spec fn Plate.is_cold(self) -> Bool {
-  every cell in 0..cell_count { @heat(cell) == 0 }
+  @oven == 0 and every warmth in @warmth { warmth == 0 }
+}
+
+pub fn Plate.warm(edit self, center: Vec2, radius: F32) {
+  for cell in cells_within(center, radius) {
+    nearness = smoothstep(radius, radius * 0.2, (center_of(cell) - center).length())
+    hottest = Heat((nearness * max_heat).to_int_clamped(0, max_heat))
+    if @warmth[cell] < hottest { @warmth[cell] += (hottest - @warmth[cell]) / 6 }
+  }
+}
+
+// Leaves short grooves that run along `heading`, a stripe apart, for the gold to fall into.
+pub fn Plate.comb(edit self, center: Vec2, heading: Vec2, radius: F32) {
+  for cell in cells_within(center, radius) {
+    offset = center_of(cell) - center
+    (along, across) = (offset.dot(heading), offset.cross(heading))
+    pressure = smoothstep(4, 1.5, along.abs()) * smoothstep(radius, radius - 4, across.abs())
+    groove = cos(across * tau / stripe_spacing) * max_lure
+    @lures[cell] = to_lure(mix(F32(@lures[cell]), groove, pressure))
+  }
+}
+
+fn to_lure(amount: F32) -> Lure { Lure(amount.round().to_int_clamped(-max_lure, max_lure)) }
+
+// Lets warmth and grooves fade a little.
+pub fn Plate.fade(edit self) {
+  for cell in 0..cell_count {
+    if @warmth[cell] > 0 { @warmth[cell] -= 1 }
+    if @lures[cell] > 0 { @lures[cell] -= 1 }
+    if @lures[cell] < 0 { @lures[cell] += 1 }
+  }
 }

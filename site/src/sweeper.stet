@@ -10,6 +10,9 @@ import ./whole_cost
 // half, which still lowers the cost, and lets a pattern settle several times sooner.
 const stiffness = 17 * contrast_weight
 
+// Shaking any harder than this would only hide a melt in noise.
+const most_shaking_heat: Heat = 80
+
 // The borders are visited in a shuffled order, since going row by row would itself comb the
 // stripes.
 pub type Sweeper { order: List<Border>, dice: u32 }
@@ -46,6 +49,6 @@ pub fn Sweeper.sweep(edit self, edit film: Film, plate: Plate) {
 
 // A trade that heads downhill, and that heat shakes by up to a third of a drop for each degree.
 inline fn propose(slope: Int, heat: Heat, roll: u8) -> Trade {
-  shake = (2 * Int(roll) - 255) * heat / 768
+  shake = (2 * Int(roll) - 255) * min(heat, most_shaking_heat) / 768
   (shake - slope / stiffness).clamp(-capacity, capacity)
 }

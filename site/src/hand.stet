@@ -1,0 +1,38 @@
+// A hand that holds a tool over the film, and turns its movements into evenly spaced dabs.
+import shading { Vec2, vec2 }
+import ./tools { Dab, Tool }
+import ./world { World }
+
+const dab_spacing: F32 = 1.5
+
+// The comb points along a string of this length that it trails, so a shaky hand combs smoothly.
+const string_length: F32 = 7
+
+// `tail` is the far end of that string.
+pub data Hand { dab: Dab, is_pressed: Bool = false, tail: Vec2 = vec2(0, 0) }
+
+pub fn Hand.new(tool: Tool, at: Vec2) -> Hand { Hand { dab: Dab { tool, at } } }
+
+pub fn Hand.move_to(edit self, edit world: World, to: Vec2, is_pressed: Bool) {
+  if @is_pressed and is_pressed {
+    dabs = ((to - @dab.at).length() / dab_spacing).to_int_clamped(0, 1000)
+    for _ in 0..dabs {
+      @advance_toward(to)
+      world.touch(@dab)
+    }
+  } else {
+    (@dab.at, @tail, @is_pressed) = (to, to, is_pressed)
+    @rest(edit world)
+  }
+}
+
+fn Hand.advance_toward(edit self, to: Vec2) {
+  @dab.at += (to - @dab.at).normalize_or_zero() * dab_spacing
+  @dab.heading = (@dab.at - @tail).normalize() else @dab.heading
+  @tail = @dab.at - @dab.heading * min((@dab.at - @tail).length(), string_length)
+}
+
+// A tool that's held down goes on working, except for the comb, which has to move.
+pub fn Hand.rest(self, edit world: World) {
+  if @is_pressed and @dab.tool != :comb { world.touch(@dab) }
+}

@@ -1,0 +1,94 @@
+// The marks that follow flaws from one survey to the next. When two flaws vanish together, their
+// marks slide into each other and leave a ripple.
+import shading { Vec2, saturate }
+import ./cost { stripe_spacing }
+import ./flaws { Flaw, Kind }
+
+// A flaw moves by hopping to the next stripe, and may change its kind as it does.
+const longest_hop: F32 = stripe_spacing * 1.2
+const widest_pair: F32 = stripe_spacing * 2
+
+const fade_per_step: F32 = 1.0 / 50
+const ripple_per_step: F32 = 1.0 / 80
+
+// A mark is `lost` if its flaw has gone, and `canceled` if another mark's went with it.
+pub type State = present | lost | canceled
+
+// `at` glides toward `goal`, and `strength` fades in to 1, or out to 0.
+pub data Mark { kind: Kind, at: Vec2, goal: Vec2, strength: F32 = 0, state: State = :present }
+
+// `progress` runs from 0 to 1.
+pub data Ripple { at: Vec2, progress: F32 = 0 }
+
+pub type Marks {
+  pub readonly all: List<Mark> = [],
+  pub readonly ripples: List<Ripple> = [],
+  pub readonly canceled_pairs: Int = 0,
+}
+
+pub fn Marks.new() -> Marks { Marks {} }
+
+// Leaves one mark present for each of these flaws.
+pub fn Marks.follow(edit self, take flaws: List<Flaw>) {
+  for edit mark in @all {
+    if mark.state == :present { mark.state = :lost }
+  }
+
+  // Flaws that have stayed put are matched first, so that a neighbor's mark can't take them.
+  @match_up(edit flaws, 2)
+  @match_up(edit flaws, longest_hop)
+  for flaw in flaws {
+    @all.push(Mark { kind: flaw.kind, at: flaw.at, goal: flaw.at })
+  }
+
+  for index in 0..@all.size { @try_to_cancel(index) }
+}
+
+// Gives each lost mark the nearest flaw within its reach, and takes that flaw off the list.
+fn Marks.match_up(edit self, edit flaws: List<Flaw>, reach: F32) {
+  for edit mark in @all {
+    if mark.state != :lost { continue }
+    index = nearest(flaws.size, mark.goal, reach, k => flaws[k].at) else continue
+    flaw = flaws.swap_remove(index)
+    (mark.kind, mark.goal, mark.state) = (flaw.kind, flaw.at, :present)
+  }
+}
+
+fn Marks.try_to_cancel(edit self, first: Size) {
+  if not @all[first].can_cancel() { return }
+  second = nearest(@all.size, @all[first].goal, widest_pair, k => {
+    if k != first and @all[k].can_cancel() { @all[k].goal } else { none }
+  }) else return
+
+  middle = @all[first].goal.mix(@all[second].goal, 0.5)
+  for index in [first, second] { (@all[index].goal, @all[index].state) = (middle, :canceled) }
+  @ripples.push(Ripple { at: middle })
+  @canceled_pairs += 1
+}
+
+// A flaw that was gone before its mark could be seen doesn't count.
+fn Mark.can_cancel(self) -> Bool { @state == :lost and @strength > 0.5 }
+
+// The index of the nearest of some places, if it's within reach.
+fn nearest(count: Size, from: Vec2, reach: F32, place: fn(Size) -> Vec2?) -> Size? {
+  var best: Size? = none, best_square = reach * reach
+  for index in 0..count {
+    at = place(index) else continue
+    square = (at - from).length_squared()
+    if square < best_square { (best, best_square) = (index, square) }
+  }
+
+  best
+}
+
+pub fn Marks.step(edit self) {
+  for edit mark in @all {
+    mark.at = mark.at.mix(mark.goal, if mark.state == :canceled { 0.12 } else { 0.05 })
+    fade = if mark.state == :present { fade_per_step } else { -fade_per_step }
+    mark.strength = saturate(mark.strength + fade)
+  }
+
+  for edit ripple in @ripples { ripple.progress += ripple_per_step }
+  @all.retain(mark => mark.strength > 0)
+  @ripples.retain(ripple => ripple.progress < 1)
+}

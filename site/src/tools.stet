@@ -1,0 +1,11 @@
+// The tools that a person can use on the film.
+import shading { Vec2, vec2 }
+
+// A radius is in cells.
+pub table Tool | label: Str | radius: F32 | hint: Str {
+  comb         | "Comb"     | 26          | "Drag, and the stripes follow your stroke."
+  warm         | "Warm"     | 32          | "Melt a tangle, and watch it grow back in order."
+}
+
+// One touch of a tool. `heading` is the way that it's moving, and is 1 long.
+pub data Dab { tool: Tool, at: Vec2, heading: Vec2 = vec2(1, 0) }
