@@ -23,3 +23,24 @@ canvas { position: fixed; inset: 0; width: 100%; height: 100%; touch-action: non
 .legend svg { width: 18px; height: 18px; }
 .forks svg { color: #59ffe7; }
 .loose-ends svg { color: #ff81da; }
+
+.dock {
+  position: fixed;
+  inset: auto 0 12px;
+  display: flex;
+  flex-wrap: wrap;
+  align-items: center;
+  justify-content: center;
+  gap: 6px 18px;
+  width: fit-content;
+  max-width: calc(100% - 16px);
+  margin-inline: auto;
+  padding: 30px 14px 10px;
+}
+
+.hint { position: absolute; inset: 7px 0 auto; margin: 0; text-align: center; font-size: 0.75rem; color: #b9c0dc; }
+.tools { display: flex; gap: 2px; }
+.tools button { flex-direction: column; gap: 2px; height: auto; padding: 6px 12px; font-size: 0.8rem; }
+.tools button[aria-pressed="true"] { background: #ffc233; color: #181000; }
+.dial { gap: 2px; width: 7rem; font-size: 0.8rem; }
+.dial input { width: 100%; min-width: 0; }

@@ -3,17 +3,48 @@ import browser
 import gpu
 import graphics
 import router
+import shading { Vec2, vec2 }
+import ./controls { Dock }
+import ./hand { Hand }
 import ./legend { Legend }
 import ./lens { Lens }
 import ./picture
 import ./tally { Tally }
-import ./world { World, gentle_heat }
+import ./world { World }
 
 const step_ms = 1000.0 / 60.0
 
 var screen: HTMLCanvasElement? = none
 var has_gpu: Bool? = none
 var tally = Tally {}
+var is_pressed = false
+
+// The pointer's moves since the last frame. `uv` runs from (0, 0) to (1, 1) across the window.
+var moves: List<Move> = []
+
+data Move { uv: Vec2, is_pressed: Bool }
+
+const out_of_sight: Vec2 = vec2(-99, -99)
+
+fn follow(event: PointerEvent, is_down: Bool) {
+  @is_pressed = is_down
+  uv = vec2(F32(event.x / max(event.width, 1.0)), F32(event.y / max(event.height, 1.0)))
+  if @has_gpu == true { @moves.push(Move { uv, is_pressed: is_down }) }
+}
+
+fn lift_hand() {
+  @is_pressed = false
+  @moves.push(Move { uv: out_of_sight, is_pressed: false })
+}
+
+fn use_tool(edit hand: Hand, edit world: World, lens: Lens) {
+  (hand.dab.tool, hand.dab.paint) = (controls.tool, controls.paint)
+  for move in replace(edit @moves, []) {
+    hand.move_to(edit world, lens.on_film(move.uv), move.is_pressed)
+  }
+
+  hand.rest(edit world)
+}
 
 // A browser may take its GPU away, as after a long sleep, and then have none for a while.
 task find_gpu {
@@ -34,7 +65,7 @@ fn first_seed() -> u32 {
 }
 
 task play {
-  var world = World(first_seed())
+  var world = World(first_seed()), hand = Hand(:comb, out_of_sight)
   var last_frame = await Window.next_frame(), unspent = step_ms / 4.0
   loop {
     now = await Window.next_frame()
@@ -46,10 +77,11 @@ task play {
     if @has_gpu != true or unspent < step_ms { continue }
 
     unspent -= step_ms
-    world.step(gentle_heat)
     graphics.resize_to_display(canvas)
     lens = Lens(F32(canvas.width) / F32(max(canvas.height, 1)))
-    picture.draw(canvas, lens, world)
+    use_tool(edit hand, edit world, lens)
+    world.step(controls.oven)
+    picture.draw(canvas, lens, world, hand.dab, controls.shows_marks)
     @tally = Tally.of(world, lens)
   }
 }
@@ -60,8 +92,17 @@ view Page() {
       role="img"
       aria-label="A film of gold and ink oils, settling into stripes and dots."
       on.mount={@screen = element}
+      on.pointerdown={
+        lift_hand()
+        follow(event, event.button == 0)
+      }
+      on.pointermove={follow(event, @is_pressed)}
+      on.pointerup={follow(event, false)}
+      on.pointercancel={lift_hand()}
+      on.pointerleave={lift_hand()}
     ></canvas>
     <Legend tally={@tally}/>
+    <Dock/>
     if @has_gpu == false {
       <p class="no-gpu">"This page needs a browser with WebGPU."</p>
     }

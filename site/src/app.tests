@@ -1,7 +1,7 @@
-import shading { Vec2, vec2 }
 import test_tabs { BrowserTab, css, open_blank_tab, open_tab, wait }
 import ./flaws { Kind }
 import ./lattice { cells_within, center_of }
+import ./world { gentle_heat }
 
 with test_tabs
 
@@ -99,4 +99,32 @@ fn expect_oil_of(tab: BrowserTab, twin: World) {
     expect look_on_film(tab, center_of(cells[k])) == :ink
     expect look_on_film(tab, center_of(cells[cells.size - 1 - k])) == :gold
   }
+}
+
+fn press_with(tab: BrowserTab, tool: Str, x: F64) {
+  tab.click(tool)
+  tab.point_at(canvas, x, 160.0)
+  tab.pointer_down()
+  wait(400ms)
+  tab.pointer_up()
+}
+
+test "each tool shows where it's used" {
+  set_time_limit(120s)
+  tab = open_film()
+  tab.set_gpu_drawing(false)
+  tab.click("Marks")
+  press_with(tab, "Post", 100.0)
+  tab.click("Paint")
+  tab.type("Share of gold", "34")
+  press_with(tab, "Paint", 220.0)
+  wait(2s)
+  press_with(tab, "Warm", 380.0)
+  tab.click("Comb")
+  tab.point_at(canvas, 520.0, 160.0)
+  run_for(tab, 20ms)
+  expect look_at(tab, 100, 160) == :white
+  for x in 212..228 { expect look_at(tab, x, 160) != :gold }
+  for x in 372..388 { expect tab.color_at(canvas, F64(x), 160.0).r > 180 }
+  expect look_at(tab, 520, 160) == :white and look_at(tab, 520, 175) == :white
 }

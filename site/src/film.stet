@@ -41,6 +41,35 @@ pub spec fn Film.differs_only_at(self, border: Border, earlier: Film) -> Bool {
     }
 }
 
+// The gold that a cell would hold if every tie were slack. Swaps don't change it, so a painted
+// mixture stays where it was painted.
+pub fn Film.mixture(self, cell: Cell) -> Int {
+  var gold = Int(@gold[cell])
+  for side in 0..3 {
+    gold += Int(@ties[lattice.border_on(cell, side)])
+      - Int(@ties[lattice.border_on(cell, side + 3)])
+  }
+
+  gold
+}
+
+// Pours one oil into a cell in place of the other, to make this its mixture.
+pub fn Film.paint(edit self, cell: Cell, mixture: Drops) {
+  claim @has_posts_of(old self)
+
+  if @is_post[cell] { return }
+  @gold[cell] = Drops((Int(@gold[cell]) + mixture - @mixture(cell)).clamp(0, capacity))
+}
+
+pub fn Film.posts(self) -> List<Cell> {
+  var posts = List<Cell>()
+  for cell in 0..cell_count {
+    if @is_post[cell] { posts.push(cell) }
+  }
+
+  posts
+}
+
 pub fn Film.set_post(edit self, cell: Cell, is_there: Bool) {
   claim @is_post[cell] == is_there
   claim every other in 0..cell_count { other == cell or @is_post[other] == (old @is_post)[other] }

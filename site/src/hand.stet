@@ -3,7 +3,7 @@ import shading { Vec2, vec2 }
 import ./tools { Dab, Tool }
 import ./world { World }
 
-const dab_spacing: F32 = 1.5
+const dab_spacing: F32 = 1
 
 // The comb points along a string of this length that it trails, so a shaky hand combs smoothly.
 const string_length: F32 = 7

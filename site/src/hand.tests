@@ -50,3 +50,23 @@ test "a hand that isn't pressed changes nothing" {
   hand.rest(edit world)
   expect world.film == World(1).film and world.plate == World(1).plate
 }
+
+test "paint stays where it's put, and its dots aren't marked as flaws" {
+  var world = World(1)
+  drag(edit world, :paint, middle, middle + vec2(30, 0))
+  for _ in 0..120 { world.step(gentle_heat) }
+  expect world.film.mixture(cell_at(middle)) == 839
+  expect world.film.mixture(cell_at(middle - vec2(20, 0))) == half_full
+  expect world.marks.all.all(mark => (mark.goal - middle).length() > 14)
+}
+
+test "a fence of posts holds a gold stripe until it's pulled" {
+  var world = World(1)
+  drag(edit world, :post, middle, middle + vec2(40, 0))
+  posts = world.film.posts()
+  for _ in 0..200 { world.step(gentle_heat) }
+  expect 8 <= posts.size <= 10 and world.film.posts() == posts
+  for post in posts { expect world.film.gold[post + 1] > half_full }
+  drag(edit world, :pull, middle, middle + vec2(40, 0))
+  expect world.film.posts().is_empty()
+}

@@ -9,6 +9,8 @@ import ./relief { Relief, Spot }
 pub const toward_lamp: Vec3 = vec3(-0.45, -0.45, 0.77)
 const mirror_normal: Vec3 = vec3(-0.24, -0.24, 0.9407)
 
+const ember: Rgb = rgb(0.75, 0.07, 0.02)
+
 // `pixel_size` is in cells.
 pub fn color_at(relief: Relief, at: Vec2, pixel_size: F32) -> Rgb {
   spot = relief.spot(at)
@@ -18,6 +20,7 @@ pub fn color_at(relief: Relief, at: Vec2, pixel_size: F32) -> Rgb {
   mixed = smoothstep(0.17, 0.02, spot.steepness)
   edge = spot.slope.length() * pixel_size * 0.8 + 0.002 + mixed * mixed * 0.22
   ink(spot, shadow).mix(gold(spot), smoothstep(-edge, edge, spot.level))
+    + ember * (spot.warmth * spot.warmth)
 }
 
 fn gold(spot: Spot) -> Rgb {

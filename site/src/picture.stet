@@ -2,23 +2,33 @@
 import browser
 import gpu
 import graphics { Fragment, Frame, RenderPass }
-import shading { Vec2, black }
+import shading { Vec2, black, vec2 }
 import ./badges { badge_reach, ripple_reach }
+import ./fittings { post_reach }
+import ./lattice { center_of }
 import ./lens { Lens }
 import ./marks { Marks }
 import ./oil
 import ./relief { Relief }
+import ./tools { Dab }
 import ./world { World }
 
-pub fn draw(canvas: HTMLCanvasElement, lens: Lens, world: World) {
+pub fn draw(canvas: HTMLCanvasElement, lens: Lens, world: World, dab: Dab, shows_marks: Bool) {
   var frame = Frame(canvas)
   pixel_size = lens.camera.size.y / F32(frame.height)
-  relief = Relief(edit frame, world.film)
+  relief = Relief(edit frame, world.film, world.plate)
 
   frame.render_to_screen(black, (edit pass) => {
     pass.camera = lens.camera
     pass.fill(pixel => oil.color_at(relief, lens.on_film(pixel.uv), pixel_size))
-    draw_marks(edit pass, world.marks, lens, pixel_size)
+    if shows_marks { draw_marks(edit pass, world.marks, lens, pixel_size) }
+    pass.draw_quads(
+      gpu.Buffer.of(world.film.posts().map(post => center_of(post))),
+      :alpha,
+      post => lens.square(post, post_reach),
+      (pixel, _) => fittings.post(from_center(pixel, post_reach), pixel_size),
+    )
+    draw_cursor(edit pass, dab, lens, pixel_size)
   })
 }
 
@@ -39,3 +49,16 @@ fn draw_marks(edit pass: RenderPass, marks: Marks, lens: Lens, pixel_size: F32) 
 
 // Where a pixel is in a square of this radius.
 fn from_center(pixel: Fragment, radius: F32) -> Vec2 { (pixel.uv * 2 - 1) * radius }
+
+fn draw_cursor(edit pass: RenderPass, dab: Dab, lens: Lens, pixel_size: F32) {
+  (radius, heading, is_comb) = (dab.tool.radius, lens.turn(dab.heading), dab.tool == :comb)
+  pass.draw_quads(
+    gpu.Buffer.of([dab.at]),
+    :alpha,
+    at => lens.square(at, radius + 1),
+    (pixel, _) => {
+      offset = from_center(pixel, radius + 1)
+      fittings.cursor(vec2(offset.dot(heading), offset.cross(heading)), radius, is_comb, pixel_size)
+    },
+  )
+}

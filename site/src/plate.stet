@@ -4,12 +4,25 @@ import shading { Vec2, cos, mix, smoothstep }
 import ./cost { Heat, Lure, max_heat, max_lure, stripe_spacing }
 import ./lattice { Cell, cell_count, cells_within, center_of }
 
+// Posts are at least twice this far apart, so their coats never overlap.
+pub const coat_radius: F32 = 2.1
+
 // `oven` heats the whole plate evenly, and `warmth` is where a lamp has made it hotter than that.
-pub type Plate { pub oven: Heat, pub readonly warmth: List<Heat>, lures: List<Lure> }
-  where warmth.size == cell_count and lures.size == cell_count
+// `coats` are the lasting lures around posts, to which `lures` fade back.
+pub type Plate {
+  pub oven: Heat,
+  pub readonly warmth: List<Heat>,
+  lures: List<Lure>,
+  coats: List<Lure>,
+} where warmth.size == cell_count and lures.size == cell_count and coats.size == cell_count
 
 pub fn Plate.new(oven: Heat) -> Plate {
-  Plate { oven, warmth: List.filled(cell_count, 0), lures: List.filled(cell_count, 0) }
+  Plate {
+    oven,
+    warmth: List.filled(cell_count, 0),
+    lures: List.filled(cell_count, 0),
+    coats: List.filled(cell_count, 0),
+  }
 }
 
 pub inline fn Plate.heat(self, cell: Cell) -> Heat { max(@oven, @warmth[cell]) }
@@ -45,7 +58,14 @@ fn to_lure(amount: F32) -> Lure { Lure(amount.round().to_int_clamped(-max_lure, 
 pub fn Plate.fade(edit self) {
   for cell in 0..cell_count {
     if @warmth[cell] > 0 { @warmth[cell] -= 1 }
-    if @lures[cell] > 0 { @lures[cell] -= 1 }
-    if @lures[cell] < 0 { @lures[cell] += 1 }
+    if @lures[cell] > @coats[cell] { @lures[cell] -= 1 }
+    if @lures[cell] < @coats[cell] { @lures[cell] += 1 }
+  }
+}
+
+// A post's coat attracts gold, which is how it guides the stripes.
+pub fn Plate.set_coat(edit self, post: Cell, is_coated: Bool) {
+  for cell in cells_within(center_of(post), coat_radius) {
+    @coats[cell] = if is_coated { 90 } else { 0 }
   }
 }

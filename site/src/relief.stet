@@ -2,9 +2,10 @@
 import gpu
 import graphics { Frame, Texture }
 import shading { Rgba, Vec2, direction, rgba, saturate, sqrt, transparent, vec2 }
-import ./cost { Drops, half_full }
+import ./cost { Drops, half_full, max_heat }
 import ./film { Film }
 import ./lattice
+import ./plate { Plate }
 
 // Each frame is blended into the last by this much, which calms the shiver of single swaps.
 const freshness: F32 = 0.3
@@ -20,9 +21,9 @@ pub type Relief { levels: Texture, grains: Texture }
 // The film at one place. `level` runs from -1 for pure ink to 1 for pure gold, and `slope` is how
 // it changes per cell. `grain` points at twice the angle of the slopes nearby, so that both sides
 // of a stripe agree, and is short where they have no one direction. `steepness` is their mean size.
-pub data Spot { level: F32, slope: Vec2, grain: Vec2, steepness: F32 }
+pub data Spot { level: F32, slope: Vec2, grain: Vec2, steepness: F32, warmth: F32 }
 
-pub fn Relief.new(edit frame: Frame, film: Film) -> Relief {
+pub fn Relief.new(edit frame: Frame, film: Film, plate: Plate) -> Relief {
   gold = gpu.Buffer.of(film.gold)
   levels = frame.render_to_persistent_texture(0, 915, 550, (edit pass, last_frame) => {
     pass.fill_with_alpha(:replace, pixel => {
@@ -31,8 +32,12 @@ pub fn Relief.new(edit frame: Frame, film: Film) -> Relief {
     })
   })
 
+  warmth = gpu.Buffer.of(plate.warmth)
   grains = frame.render_to_texture(305, 184, transparent, (edit pass) => {
-    pass.fill_with_alpha(:replace, pixel => grain_and_steepness(levels, pixel.uv))
+    pass.fill_with_alpha(:replace, pixel => {
+      heat = F32(warmth.items()[lattice.cell_at(pixel.uv * lattice.size)]) / max_heat
+      grain_and_steepness(levels, pixel.uv).rgb().with_alpha(heat)
+    })
   })
 
   Relief { levels, grains }
@@ -40,7 +45,13 @@ pub fn Relief.new(edit frame: Frame, film: Film) -> Relief {
 
 pub fn Relief.spot(self, at: Vec2) -> Spot {
   (levels, grains) = (@levels.sample(at / lattice.size), @grains.sample(at / lattice.size))
-  Spot { level: levels.r, slope: levels.gb(), grain: grains.rg(), steepness: grains.b }
+  Spot {
+    level: levels.r,
+    slope: levels.gb(),
+    grain: grains.rg(),
+    steepness: grains.b,
+    warmth: grains.a,
+  }
 }
 
 // Averages the nearby cells under a bell-shaped weight. The slope is that average's derivative.

@@ -5,7 +5,13 @@ import shading { Vec2, vec2 }
 pub table Tool | label: Str | radius: F32 | hint: Str {
   comb         | "Comb"     | 26          | "Drag, and the stripes follow your stroke."
   warm         | "Warm"     | 32          | "Melt a tangle, and watch it grow back in order."
+  paint        | "Paint"    | 17          | "An even mixture makes stripes, and an uneven one makes dots."
+  post         | "Post"     | 3           | "Tap for a guide post, or drag a fence for the stripes to follow."
+  pull         | "Pull"     | 9           | "Rub over posts to pull them out."
 }
 
+// The share of a mixture that's gold.
+pub type Percent = Int where 0 <= it <= 100
+
 // One touch of a tool. `heading` is the way that it's moving, and is 1 long.
-pub data Dab { tool: Tool, at: Vec2, heading: Vec2 = vec2(1, 0) }
+pub data Dab { tool: Tool, at: Vec2, heading: Vec2 = vec2(1, 0), paint: Percent = 41 }

@@ -1,12 +1,13 @@
 // Everything that changes as time passes.
-import ./cost { Heat, half_full, max_heat }
+import shading { Vec2 }
+import ./cost { Drops, Heat, capacity, half_full, max_heat }
 import ./film { Film }
 import ./flaws { Finder }
-import ./lattice { Cell, cell_at }
+import ./lattice { Cell, cell_at, cell_count, cells_within, center_of }
 import ./marks { Marks }
-import ./plate { Plate }
+import ./plate { Plate, coat_radius }
 import ./sweeper { Sweeper }
-import ./tools { Dab }
+import ./tools { Dab, Percent }
 
 // Warm enough for forks and loose ends to wander, and too cool to make new ones.
 pub const gentle_heat: Heat = 48
@@ -57,11 +58,54 @@ fn World.survey(edit self) {
 }
 
 // Only stripes have forks and loose ends.
-fn World.has_stripes_at(self, cell: Cell) -> Bool { @plate.heat(cell) < melting_heat }
+fn World.has_stripes_at(self, cell: Cell) -> Bool {
+  @plate.heat(cell) < melting_heat and (@film.mixture(cell) - half_full).abs() < capacity / 20
+}
 
 pub fn World.touch(edit self, dab: Dab) {
+  claim if dab.tool != :paint { @film.gold == old @film.gold }
+  claim if dab.tool != :pull { @keeps_posts_of(old @film) }
+
   match dab.tool {
+    :paint => @paint(cells_within(dab.at, dab.tool.radius), dab.paint)
+    :post => @place_post(dab.at)
+    :pull => @pull_posts(cells_within(dab.at, dab.tool.radius))
     :comb => @plate.comb(dab.at, dab.heading, dab.tool.radius)
     :warm => @plate.warm(dab.at, dab.tool.radius)
+  }
+}
+
+spec fn World.keeps_posts_of(self, earlier: Film) -> Bool {
+  every cell in 0..cell_count { @film.is_post[cell] or not earlier.is_post[cell] }
+}
+
+pub fn World.paint(edit self, cells: [Cell], percent: Percent) {
+  claim @film.is_post == old @film.is_post
+
+  for cell in cells {
+    invariant @film.is_post == old @film.is_post
+
+    @film.paint(cell, Drops(capacity * percent / 100))
+  }
+}
+
+// Does nothing off the film, or too near another post.
+pub fn World.place_post(edit self, at: Vec2) {
+  cell = cell_at(at)
+  if (center_of(cell) - at).length() > 1 { return }
+  if cells_within(center_of(cell), coat_radius * 2).any(near => @film.is_post[near]) { return }
+  @film.set_post(cell, true)
+  @plate.set_coat(cell, true)
+}
+
+fn World.pull_posts(edit self, cells: [Cell]) {
+  claim @film.gold == old @film.gold
+
+  for cell in cells {
+    invariant @film.gold == old @film.gold
+
+    if not @film.is_post[cell] { continue }
+    @film.set_post(cell, false)
+    @plate.set_coat(cell, false)
   }
 }

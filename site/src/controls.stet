@@ -1,0 +1,47 @@
+// The dock of tools and settings.
+import icons { Icon }
+import ./cost { Heat }
+import ./tools { Percent, Tool }
+import ./world { gentle_heat, melting_heat }
+
+pub var tool = Tool.comb
+pub var paint: Percent = 41
+pub var oven: Heat = gentle_heat
+pub var shows_marks = true
+
+table icon_of(choice: Tool) -> icons.Drawing {
+  :comb  => icons.align_justify
+  :warm  => icons.flame
+  :paint => icons.paintbrush
+  :post  => icons.pin
+  :pull  => icons.pin_off
+}
+
+fn describe(heat: Heat) -> Str {
+  if heat == 0 { "off" } else if heat < melting_heat { "warm" } else { "melting" }
+}
+
+pub view Dock() {
+  <div class="panel dock">
+    <p class="hint">{@tool.hint}</p>
+    <div class="tools" role="group" aria-label="Tools">
+      for choice in Tool.all {
+        <button class="ghost" aria-pressed={choice == @tool} on.click={@tool = choice}>
+          <Icon name={icon_of(choice)}/>
+          {choice.label}
+        </button>
+      }
+    </div>
+    if @tool == :paint {
+      <label class="dial">
+        "{@paint}% gold"
+        <input type="range" aria-label="Share of gold" min="34" max="66" value={edit @paint}/>
+      </label>
+    }
+    <label class="dial">
+      "Heat: {describe(@oven)}"
+      <input type="range" aria-label="Heat" min="0" max="160" value={edit @oven}/>
+    </label>
+    <label><input type="checkbox" role="switch" checked={edit @shows_marks}/>"Marks"</label>
+  </div>
+}
