@@ -10,6 +10,7 @@ import ./legend { Legend }
 import ./lens { Lens }
 import ./picture
 import ./tally { Tally }
+import ./tools { Tool }
 import ./world { World }
 
 const step_ms = 1000.0 / 60.0
@@ -22,24 +23,27 @@ var is_pressed = false
 // The pointer's moves since the last frame. `uv` runs from (0, 0) to (1, 1) across the window.
 var moves: List<Move> = []
 
-data Move { uv: Vec2, is_pressed: Bool }
+data Move { tool: Tool, uv: Vec2, is_pressed: Bool }
 
 const out_of_sight: Vec2 = vec2(-99, -99)
 
 fn follow(event: PointerEvent, is_down: Bool) {
   @is_pressed = is_down
   uv = vec2(F32(event.x / max(event.width, 1.0)), F32(event.y / max(event.height, 1.0)))
-  if @has_gpu == true { @moves.push(Move { uv, is_pressed: is_down }) }
+  if @has_gpu == true {
+    @moves.push(Move { tool: controls.tool, uv, is_pressed: is_down })
+  }
 }
 
 fn lift_hand() {
   @is_pressed = false
-  @moves.push(Move { uv: out_of_sight, is_pressed: false })
+  @moves.push(Move { tool: controls.tool, uv: out_of_sight, is_pressed: false })
 }
 
 fn use_tool(edit hand: Hand, edit world: World, lens: Lens) {
   (hand.dab.tool, hand.dab.paint) = (controls.tool, controls.paint)
   for move in replace(edit @moves, []) {
+    hand.dab.tool = move.tool
     hand.move_to(edit world, lens.on_film(move.uv), move.is_pressed)
   }
 

@@ -67,6 +67,9 @@ test "a fence of posts holds a gold stripe until it's pulled" {
   for _ in 0..200 { world.step(gentle_heat) }
   expect 8 <= posts.size <= 10 and world.film.posts() == posts
   for post in posts { expect world.film.gold[post + 1] > half_full }
+  expect world.marks.all.count(
+    mark => posts.any(post => (lattice.center_of(post) - mark.goal).length() < 2)
+  ) < 4
   drag(edit world, :pull, middle, middle + vec2(40, 0))
   expect world.film.posts().is_empty()
 }

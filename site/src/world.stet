@@ -53,7 +53,10 @@ fn World.sweep(edit self, oven: Heat) {
 }
 
 fn World.survey(edit self) {
-  found = @finder.find(@film.gold)
+  // A post counts as gold, or a stripe would seem to fork around the ink that's trapped under one.
+  var gold = copy @film.gold
+  for post in @film.posts() { gold[post] = capacity }
+  found = @finder.find(gold)
   @marks.follow(found.filter(flaw => @has_stripes_at(cell_at(flaw.at))))
 }
 
