@@ -128,3 +128,60 @@ test "each tool shows where it's used" {
   for x in 372..388 { expect tab.color_at(canvas, F64(x), 160.0).r > 180 }
   expect look_at(tab, 520, 160) == :white and look_at(tab, 520, 175) == :white
 }
+
+fn open_large_film() -> BrowserTab {
+  tab = open_blank_tab()
+  tab.add_gpu()
+  tab.resize(1100, 680)
+  tab.visit("/?seed=7")
+  tab.set_gpu_drawing(false)
+  tab
+}
+
+fn card(tab: BrowserTab) -> List<Text> { tab.texts(css(".legend li")) }
+
+// Whether the card gives a number above zero for the forks, the loose ends and the pairs.
+fn counts_flaws(tab: BrowserTab) -> Bool {
+  [forks, loose_ends, _] = card(tab) else return false
+  forks.ends_with(" forks")
+    and loose_ends.ends_with(" loose ends")
+    and card(tab).all(line => (line.cut(' ').0.to_int() else 0) > 0)
+}
+
+test "a melting film is too hot to count, and its flaws aren't canceled" {
+  set_time_limit(300s)
+  tab = open_large_film()
+  wait(30s)
+  expect card(tab) == ["39 forks", "33 loose ends", "193 pairs canceled"]
+  tab.type("Heat", "112")
+  wait(1s)
+  expect card(tab) == ["Too hot to count", "193 pairs canceled"]
+
+  // The film mustn't be called perfect even for a moment.
+  tab.type("Heat", "48")
+  wait(20ms)
+  expect counts_flaws(tab)
+  wait(2s)
+  expect counts_flaws(tab)
+  tab.type("Heat", "111")
+  wait(1s)
+  expect counts_flaws(tab)
+
+  pairs = card(tab)[2]
+  tab.type("Heat", "160")
+  wait(1s)
+  expect card(tab) == ["Too hot to count", pairs]
+}
+
+test "the card goes on counting under the lamp" {
+  set_time_limit(120s)
+  tab = open_large_film()
+  wait(2s)
+  tab.click("Warm")
+  tab.point_at(canvas, 550.0, 340.0)
+  tab.pointer_down()
+  for _ in 0..30 {
+    wait(100ms)
+    expect counts_flaws(tab)
+  }
+}

@@ -1,3 +1,8 @@
+import shading { vec2 }
+import ./marks { Mark }
+
+const middle: Vec2 = vec2(152, 92)
+
 fn run_for(edit world: World, seconds: u8, oven: Heat = gentle_heat) {
   for _ in 0..Int(seconds) * 60 { world.step(oven) }
 }
@@ -5,10 +10,70 @@ fn run_for(edit world: World, seconds: u8, oven: Heat = gentle_heat) {
 fn flaw_count(world: World) -> Int { world.marks.all.count(mark => mark.state == :present) }
 
 test "in gentle heat, most flaws cancel in pairs" {
+  set_time_limit(120s)
   var world = World(1)
   run_for(edit world, 1)
   at_first = flaw_count(world)
   run_for(edit world, 12)
   expect 0 < flaw_count(world) < at_first / 2
   expect world.marks.canceled_pairs > at_first / 4
+}
+
+fn opened_for(seconds: u8) -> World {
+  var world = World(7)
+  run_for(edit world, seconds)
+  world
+}
+
+// Takes a step, and returns where each flash that it began is.
+fn flashes_in_step(edit world: World, oven: Heat = gentle_heat) -> List<Vec2> {
+  world.step(oven)
+  world.marks.ripples.filter(ripple => ripple.progress < 0.02).map(ripple => ripple.at)
+}
+
+test "melting the whole film cancels nothing" {
+  set_time_limit(120s)
+  oven: Heat = each(112, 160)
+  var world = opened_for(2)
+  pairs = world.marks.canceled_pairs
+  for _ in 0..60 { expect flashes_in_step(edit world, oven: oven).is_empty() }
+  expect world.marks.canceled_pairs == pairs and world.marks.all.is_empty()
+}
+
+test "nothing flashes where the lamp melts the film, though pairs still do elsewhere" {
+  set_time_limit(120s)
+  var world = opened_for(2), flashes = 0
+  for _ in 0..180 {
+    world.touch(Dab { tool: :warm, at: middle })
+    for at in flashes_in_step(edit world) {
+      expect world.plate.heat(cell_at(at)) < 112
+      flashes += 1
+    }
+  }
+
+  expect flashes > 0
+}
+
+test "the marks that paint covers fade where they are" {
+  set_time_limit(120s)
+  var world = opened_for(2)
+  for x in 0..305 {
+    world.touch(Dab { tool: :paint, at: vec2(F32(x), middle.y), paint: 41 })
+  }
+
+  places = marks_under_stroke(world).map(mark => mark.at)
+  expect places.size > 20
+  for _ in 0..60 {
+    expect flashes_in_step(edit world).all(at => not is_under_stroke(at))
+    expect marks_under_stroke(world).all(mark => places.has(mark.at))
+  }
+
+  expect marks_under_stroke(world).is_empty()
+}
+
+fn is_under_stroke(at: Vec2) -> Bool { (at.y - middle.y).abs() < 16 }
+
+// This leaves out the pairs that had met before the paint came.
+fn marks_under_stroke(world: World) -> List<Mark> {
+  world.marks.all.filter(mark => mark.state != :canceled and is_under_stroke(mark.goal))
 }
