@@ -185,3 +185,16 @@ test "the card goes on counting under the lamp" {
     expect counts_flaws(tab)
   }
 }
+
+test "the card counts flaws at just those heats that the slider doesn't call melting" {
+  tab = open_tab("/")
+  for heat in 0..=160 {
+    tab.type("Heat", "{heat}")
+    expect tab.is_visible("Heat: melting") == (heat >= 112)
+    if heat >= 112 {
+      expect card(tab) == ["Too hot to count", "0 pairs canceled"]
+    } else {
+      expect card(tab) == ["0 forks", "0 loose ends", "0 pairs canceled"]
+    }
+  }
+}

@@ -39,6 +39,7 @@ pub fn World.new(seed: u32) -> World {
 pub fn World.step(edit self, oven: Heat) {
   claim @film.total_gold() == old @film.total_gold() and @film.total_ink() == old @film.total_ink()
   claim @film.has_posts_of(old @film)
+  claim if oven >= melting_heat { @marks.canceled_pairs == old @marks.canceled_pairs }
 
   @sweep(oven)
   @plate.fade()
@@ -53,6 +54,12 @@ fn World.sweep(edit self, oven: Heat) {
 }
 
 fn World.survey(edit self) {
+  claim every k, mark in old @marks.all {
+    if mark.state != :canceled and @marks.all[k].state == :canceled {
+      @has_stripes_at(cell_at(mark.goal))
+    }
+  }
+
   // A post counts as gold, or a stripe would seem to fork around the ink that's trapped under one.
   var gold = copy @film.gold
   for post in @film.posts() { gold[post] = capacity }
