@@ -11,7 +11,7 @@ import ./lens { Lens }
 import ./picture
 import ./tally { Tally }
 import ./tools { Tool }
-import ./world { World }
+import ./world { World, is_melting }
 
 const step_ms = 1000.0 / 60.0
 
@@ -105,7 +105,7 @@ view Page() {
       on.pointercancel={lift_hand()}
       on.pointerleave={lift_hand()}
     ></canvas>
-    <Legend tally={@tally}/>
+    <Legend tally={@tally} is_too_hot={is_melting(controls.oven)}/>
     <Dock/>
     if @has_gpu == false {
       <p class="no-gpu">"This page needs a browser with WebGPU."</p>

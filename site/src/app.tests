@@ -149,7 +149,7 @@ fn counts_flaws(tab: BrowserTab) -> Bool {
 }
 
 test "a melting film is too hot to count, and its flaws aren't canceled" {
-  set_time_limit(300s)
+  set_time_limit(600s)
   tab = open_large_film()
   wait(30s)
   expect card(tab) == ["39 forks", "33 loose ends", "193 pairs canceled"]

@@ -2,7 +2,7 @@
 import icons { Icon }
 import ./cost { Heat }
 import ./tools { Percent, Tool }
-import ./world { gentle_heat, melting_heat }
+import ./world { gentle_heat, is_melting }
 
 pub var tool = Tool.comb
 pub var paint: Percent = 41
@@ -18,7 +18,7 @@ table icon_of(choice: Tool) -> icons.Drawing {
 }
 
 fn describe(heat: Heat) -> Str {
-  if heat == 0 { "off" } else if heat < melting_heat { "warm" } else { "melting" }
+  if heat == 0 { "off" } else if is_melting(heat) { "melting" } else { "warm" }
 }
 
 pub view Dock() {

@@ -12,6 +12,10 @@ pub type Kind = fork | loose_end
 
 pub data Flaw { kind: Kind, at: Vec2 }
 
+pub fn Flaw.is_near(self, place: Vec2, reach: F32) -> Bool {
+  (@at - place).length_squared() < reach * reach
+}
+
 pub type Finder { is_gold: List<Bool> } where is_gold.size == cell_count
 
 pub fn Finder.new() -> Finder { Finder { is_gold: List.filled(cell_count, false) } }

@@ -1,18 +1,22 @@
 // The card that names the page, and counts the marks.
 import ./tally { Tally }
 
-pub view Legend(tally: Tally) {
+pub view Legend(tally: Tally, is_too_hot: Bool) {
   <header class="panel legend">
     <h1>"Oils Tied Together"</h1>
     <ul>
-      <li class="forks">
-        <Symbol><path d="M12 12v6M12 12l-4.5-4M12 12l4.5-4"/></Symbol>
-        {tally.forks.with_noun("fork", "forks")}
-      </li>
-      <li class="loose-ends">
-        <Symbol><circle cx="12" cy="12" r="3" fill="currentColor"/></Symbol>
-        {tally.loose_ends.with_noun("loose end", "loose ends")}
-      </li>
+      if is_too_hot {
+        <li>"Too hot to count"</li>
+      } else {
+        <li class="forks">
+          <Symbol><path d="M12 12v6M12 12l-4.5-4M12 12l4.5-4"/></Symbol>
+          {tally.forks.with_noun("fork", "forks")}
+        </li>
+        <li class="loose-ends">
+          <Symbol><circle cx="12" cy="12" r="3" fill="currentColor"/></Symbol>
+          {tally.loose_ends.with_noun("loose end", "loose ends")}
+        </li>
+      }
       <li class="canceled">
         <Symbol><circle cx="12" cy="12" r="5"/></Symbol>
         {tally.canceled_pairs.with_noun("pair canceled", "pairs canceled")}

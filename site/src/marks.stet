@@ -4,6 +4,9 @@ import shading { Vec2, saturate }
 import ./cost { stripe_spacing }
 import ./flaws { Flaw, Kind }
 
+// A flaw that has moved less than this has stayed put.
+const wobble: F32 = 2
+
 // A flaw moves by hopping to the next stripe, and may change its kind as it does.
 const longest_hop: F32 = stripe_spacing * 1.2
 const widest_pair: F32 = stripe_spacing * 2
@@ -11,8 +14,9 @@ const widest_pair: F32 = stripe_spacing * 2
 const fade_per_step: F32 = 1.0 / 50
 const ripple_per_step: F32 = 1.0 / 80
 
-// A mark is `lost` if its flaw has gone, and `canceled` if another mark's went with it.
-pub type State = present | lost | canceled
+// A mark is `lost` if its flaw has gone, and `canceled` if another mark's went with it. It's
+// `hidden` if its flaw is where flaws aren't marked, and then all that it does is fade.
+pub type State = present | lost | canceled | hidden
 
 // `at` glides toward `goal`, and `strength` fades in to 1, or out to 0.
 pub data Mark { kind: Kind, at: Vec2, goal: Vec2, strength: F32 = 0, state: State = :present }
@@ -24,24 +28,47 @@ pub type Marks {
   pub readonly all: List<Mark> = [],
   pub readonly ripples: List<Ripple> = [],
   pub readonly canceled_pairs: Int = 0,
+  last_found: List<Flaw> = [],
 }
 
 pub fn Marks.new() -> Marks { Marks {} }
 
-// Leaves one mark present for each of these flaws.
-pub fn Marks.follow(edit self, take flaws: List<Flaw>) {
+// Leaves one mark present for each flaw that was found, unless its place is hidden.
+pub fn Marks.follow(edit self, found: [Flaw], is_hidden: fn(Vec2) -> Bool) {
   for edit mark in @all {
     if mark.state == :present { mark.state = :lost }
   }
 
-  // Flaws that have stayed put are matched first, so that a neighbor's mark can't take them.
-  @match_up(edit flaws, 2)
+  @hide_lost(is_hidden)
+  hidden = found.filter(flaw => is_hidden(flaw.at))
+  var flaws = found.filter(flaw => not is_hidden(flaw.at))
+
+  // Flaws that have stayed put are matched first, so that a neighbor's mark can't take them. Either
+  // a wobble or a hop may have taken a flaw into hiding.
+  @match_up(edit flaws, wobble)
+  @hide_lost(at => hidden.any(flaw => flaw.is_near(at, wobble)))
   @match_up(edit flaws, longest_hop)
+  earlier = replace(edit @last_found, found)
+  @hide_lost(
+    at => hidden.any(flaw => flaw.is_near(at, longest_hop) and has_arrived(flaw, found, earlier))
+  )
   for flaw in flaws {
     @all.push(Mark { kind: flaw.kind, at: flaw.at, goal: flaw.at })
   }
 
   for index in 0..@all.size { @try_to_cancel(index) }
+}
+
+fn Marks.hide_lost(edit self, should_hide: fn(Vec2) -> Bool) {
+  for edit mark in @all {
+    if mark.state == :lost and should_hide(mark.goal) { mark.state = :hidden }
+  }
+}
+
+// Whether a flaw's place has more flaws than it had, so that one may have hopped there.
+fn has_arrived(flaw: Flaw, found: [Flaw], earlier: [Flaw]) -> Bool {
+  found.count(other => other.is_near(flaw.at, wobble))
+    > earlier.count(other => other.is_near(flaw.at, wobble))
 }
 
 // Gives each lost mark the nearest flaw within its reach, and takes that flaw off the list.
@@ -83,7 +110,10 @@ fn nearest(count: Size, from: Vec2, reach: F32, place: fn(Size) -> Vec2?) -> Siz
 
 pub fn Marks.step(edit self) {
   for edit mark in @all {
-    mark.at = mark.at.mix(mark.goal, if mark.state == :canceled { 0.12 } else { 0.05 })
+    if mark.state != :hidden {
+      mark.at = mark.at.mix(mark.goal, if mark.state == :canceled { 0.12 } else { 0.05 })
+    }
+
     fade = if mark.state == :present { fade_per_step } else { -fade_per_step }
     mark.strength = saturate(mark.strength + fade)
   }

@@ -4,11 +4,14 @@ fn fork(x: F32) -> Flaw { Flaw { kind: :fork, at: vec2(x, 50) } }
 
 fn loose_end(x: F32) -> Flaw { Flaw { kind: :loose_end, at: vec2(x, 50) } }
 
-// The marks after each of these surveys has been followed for two thirds of a second.
+fn is_past_200(at: Vec2) -> Bool { at.x > 200 }
+
+// The marks after each of these surveys has been followed for two thirds of a second. The film
+// is hidden past 200.
 fn after(surveys: List<List<Flaw>>) -> Marks {
   var marks = Marks()
   for survey in surveys {
-    marks.follow(survey)
+    marks.follow(survey, is_past_200)
     for _ in 0..40 { marks.step() }
   }
 
@@ -36,9 +39,9 @@ test "flaws that vanish far apart only fade" {
 
 test "a pair that only flickers isn't counted" {
   var marks = Marks()
-  marks.follow([fork(20), loose_end(24)])
+  marks.follow([fork(20), loose_end(24)], is_past_200)
   marks.step()
-  marks.follow([])
+  marks.follow([], is_past_200)
   expect marks.canceled_pairs == 0
 }
 
@@ -51,7 +54,7 @@ test "the marks that are present are just the latest flaws" (surveys: List<List<
   var marks = Marks()
   for survey in surveys {
     flaws = survey.map(((kind, x)) => Flaw { kind, at: vec2(F32(x), 50) })
-    marks.follow(flaws)
+    marks.follow(flaws, _ => false)
     for _ in 0..30 { marks.step() }
     marked = marks.all
       .filter(mark => mark.state == :present)
@@ -61,3 +64,44 @@ test "the marks that are present are just the latest flaws" (surveys: List<List<
 }
 
 fn in_order(flaw: Flaw) -> (F32, Int) { (flaw.at.x, Int(flaw.kind)) }
+
+test "two flaws that wobble or hop into hiding don't cancel" {
+  marks = after([[fork(195), loose_end(200)], [fork(203), loose_end(each(201, 207))]])
+  expect marks.canceled_pairs == 0 and marks.ripples.is_empty()
+}
+
+test "a flaw that hops into hiding is no partner for one that has gone" {
+  pair: List<Flaw> = [fork(188), loose_end(198)]
+  marks = after([pair, pair, [loose_end(204)]])
+  expect marks.all.map(mark => mark.state) == [:lost, :hidden] and marks.canceled_pairs == 0
+}
+
+test "a pair still cancels beside a hidden flaw that was there before" {
+  marks = after([[fork(194), loose_end(198), fork(202)], [fork(202)]])
+  expect marks.canceled_pairs == 1
+}
+
+test "hidden marks don't cancel once their places show again" {
+  pair: List<Flaw> = [fork(20), loose_end(24)]
+  var marks = after([pair, pair])
+  marks.follow(pair, _ => true)
+  marks.follow([], _ => false)
+  expect marks.all.map(mark => mark.state) == [:hidden, :hidden] and marks.canceled_pairs == 0
+}
+
+// These are few, so that flaws are often close enough to pair up.
+type Place = Int where 0 <= it < 40
+
+test "flaws that are still there never cancel, and no mark moves, whatever hides them" (
+  places: List<Place>,
+  covers: List<(Place, Place)>,
+) {
+  flaws = Set.of(places).keys().map(x => fork(F32(x)))
+  var marks = after([flaws, flaws])
+  for (from, to) in covers {
+    marks.follow(flaws, at => F32(from) <= at.x <= F32(to))
+    for _ in 0..12 { marks.step() }
+    expect marks.canceled_pairs == 0 and marks.ripples.is_empty()
+    expect marks.all.all(mark => (mark.at - mark.goal).length() < 0.01)
+  }
+}

@@ -3,7 +3,7 @@ import shading { Vec2 }
 import ./cost { Drops, Heat, capacity, half_full, max_heat }
 import ./film { Film }
 import ./flaws { Finder }
-import ./lattice { Cell, cell_at, cell_count, cells_within, center_of }
+import ./lattice { Cell, cell_at, cell_count, cells_within, center_of, neighbor }
 import ./marks { Marks }
 import ./plate { Plate, coat_radius }
 import ./sweeper { Sweeper }
@@ -12,8 +12,10 @@ import ./tools { Dab, Percent }
 // Warm enough for forks and loose ends to wander, and too cool to make new ones.
 pub const gentle_heat: Heat = 48
 
-// Above this, the stripes dissolve.
-pub const melting_heat: Heat = 112
+// From this heat up, the stripes dissolve.
+const melting_heat: Heat = 112
+
+pub fn is_melting(heat: Heat) -> Bool { heat >= melting_heat }
 
 const steps_per_survey = 12
 
@@ -41,9 +43,11 @@ pub fn World.step(edit self, oven: Heat) {
   claim @film.has_posts_of(old @film)
   claim if oven >= melting_heat { @marks.canceled_pairs == old @marks.canceled_pairs }
 
+  // If this waited for the next survey, a film that had just cooled would seem to have no flaws.
+  has_crossed_melting = is_melting(oven) != is_melting(@plate.oven)
   @sweep(oven)
   @plate.fade()
-  if @age % steps_per_survey == 0 { @survey() }
+  if has_crossed_melting or @age % steps_per_survey == 0 { @survey() }
   @marks.step()
   @age += 1
 }
@@ -56,20 +60,21 @@ fn World.sweep(edit self, oven: Heat) {
 fn World.survey(edit self) {
   claim every k, mark in old @marks.all {
     if mark.state != :canceled and @marks.all[k].state == :canceled {
-      @has_stripes_at(cell_at(mark.goal))
+      has_stripes(@film, @plate, cell_at(mark.goal))
     }
   }
 
   // A post counts as gold, or a stripe would seem to fork around the ink that's trapped under one.
   var gold = copy @film.gold
   for post in @film.posts() { gold[post] = capacity }
-  found = @finder.find(gold)
-  @marks.follow(found.filter(flaw => @has_stripes_at(cell_at(flaw.at))))
+  @marks.follow(@finder.find(gold), at => not has_stripes(@film, @plate, cell_at(at)))
 }
 
 // Only stripes have forks and loose ends.
-fn World.has_stripes_at(self, cell: Cell) -> Bool {
-  @plate.heat(cell) < melting_heat and (@film.mixture(cell) - half_full).abs() < capacity / 20
+fn has_stripes(film: Film, plate: Plate, cell: Cell) -> Bool {
+  // Paint can't get under a post, so a post goes by the cell beside it.
+  mixture = film.mixture(if film.is_post[cell] { neighbor(cell, 0) } else { cell })
+  not is_melting(plate.heat(cell)) and (mixture - half_full).abs() < capacity / 20
 }
 
 pub fn World.touch(edit self, dab: Dab) {

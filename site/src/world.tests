@@ -77,3 +77,13 @@ fn is_under_stroke(at: Vec2) -> Bool { (at.y - middle.y).abs() < 16 }
 fn marks_under_stroke(world: World) -> List<Mark> {
   world.marks.all.filter(mark => mark.state != :canceled and is_under_stroke(mark.goal))
 }
+
+test "paint hides the flaws at posts too" {
+  var world = World(7)
+  for flaw in world.finder.find(world.film.gold) { world.place_post(flaw.at) }
+  world.survey()
+  expect world.marks.all.any(mark => world.film.is_post[cell_at(mark.goal)])
+  world.paint(cells_within(middle, 400), 41)
+  world.survey()
+  expect flaw_count(world) == 0
+}
