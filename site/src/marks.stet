@@ -35,6 +35,21 @@ pub fn Marks.new() -> Marks { Marks {} }
 
 // Leaves one mark present for each flaw that was found, unless its place is hidden.
 pub fn Marks.follow(edit self, found: [Flaw], is_hidden: fn(Vec2) -> Bool) {
+  // A mark that's hidden, now or earlier, is left as it was and stays hidden.
+  claim every k, mark in old @all {
+    if mark.state == :hidden or (mark.state != :canceled and is_hidden(mark.goal)) {
+      identical(@all[k], Mark { ..mark, state: :hidden })
+    }
+  }
+
+  claim if every mark in old @all { is_hidden(mark.goal) } {
+    @canceled_pairs == old @canceled_pairs
+  }
+
+  // Each pair that's counted is two more canceled marks, and one more ripple.
+  claim @canceled_marks() - old @canceled_marks() == 2 * (@canceled_pairs - old @canceled_pairs)
+  claim @ripples.size - old @ripples.size == @canceled_pairs - old @canceled_pairs
+
   for edit mark in @all {
     if mark.state == :present { mark.state = :lost }
   }
@@ -56,10 +71,35 @@ pub fn Marks.follow(edit self, found: [Flaw], is_hidden: fn(Vec2) -> Bool) {
     @all.push(Mark { kind: flaw.kind, at: flaw.at, goal: flaw.at })
   }
 
-  for index in 0..@all.size { @try_to_cancel(index) }
+  spec matched = self
+  for index in 0..@all.size {
+    invariant @changed_only_lost(matched)
+    invariant @ripples.size - old @ripples.size == @canceled_pairs - old @canceled_pairs
+    invariant @canceled_marks() - matched.canceled_marks()
+      == 2 * (@canceled_pairs - matched.canceled_pairs)
+    invariant if every mark in matched.all { mark.state != :lost } {
+      @canceled_pairs == matched.canceled_pairs
+    }
+
+    @try_to_cancel(index)
+  }
+}
+
+spec fn Marks.canceled_marks(self) -> Int { @all.count(mark => mark.state == :canceled) }
+
+spec fn Marks.changed_only_lost(self, earlier: Marks) -> Bool {
+  @all.size == earlier.all.size
+    and every k, mark in earlier.all { mark.state == :lost or identical(@all[k], mark) }
 }
 
 fn Marks.hide_lost(edit self, should_hide: fn(Vec2) -> Bool) {
+  claim @changed_only_lost(old self) and @canceled_marks() == old @canceled_marks()
+  claim every k, mark in old @all {
+    if mark.state == :lost and should_hide(mark.goal) {
+      identical(@all[k], Mark { ..mark, state: :hidden })
+    }
+  }
+
   for edit mark in @all {
     if mark.state == :lost and should_hide(mark.goal) { mark.state = :hidden }
   }
@@ -73,6 +113,8 @@ fn has_arrived(flaw: Flaw, found: [Flaw], earlier: [Flaw]) -> Bool {
 
 // Gives each lost mark the nearest flaw within its reach, and takes that flaw off the list.
 fn Marks.match_up(edit self, edit flaws: List<Flaw>, reach: F32) {
+  claim @changed_only_lost(old self) and @canceled_marks() == old @canceled_marks()
+
   for edit mark in @all {
     if mark.state != :lost { continue }
     index = nearest(flaws.size, mark.goal, reach, k => flaws[k].at) else continue
@@ -82,6 +124,10 @@ fn Marks.match_up(edit self, edit flaws: List<Flaw>, reach: F32) {
 }
 
 fn Marks.try_to_cancel(edit self, first: Size) {
+  claim @ripples.size - old @ripples.size == @canceled_pairs - old @canceled_pairs
+  claim @changed_only_lost(old self)
+  claim @canceled_marks() - old @canceled_marks() == 2 * (@canceled_pairs - old @canceled_pairs)
+
   if not @all[first].can_cancel() { return }
   second = nearest(@all.size, @all[first].goal, widest_pair, k => {
     if k != first and @all[k].can_cancel() { @all[k].goal } else { none }
@@ -98,6 +144,8 @@ fn Mark.can_cancel(self) -> Bool { @state == :lost and @strength > 0.5 }
 
 // The index of the nearest of some places, if it's within reach.
 fn nearest(count: Size, from: Vec2, reach: F32, place: fn(Size) -> Vec2?) -> Size? {
+  claim if result is some(index) { place(index) is not none }
+
   var best: Size? = none, best_square = reach * reach
   for index in 0..count {
     at = place(index) else continue
