@@ -198,3 +198,33 @@ test "the card counts flaws at just those heats that the slider doesn't call mel
     }
   }
 }
+
+// Paints a level stroke with the share that's at one end of the slider, and returns that share.
+fn paint_with_end(tab: BrowserTab, end: Str, y: F64) -> Text {
+  tab.type("Share of gold", tab.attribute("Share of gold", end) else panic("a slider has ends"))
+  tab.point_at(canvas, 300.0, y)
+  tab.pointer_down()
+  tab.point_at(canvas, 800.0, y)
+  tab.pointer_up()
+  wait(50ms)
+  tab.value("Share of gold")
+}
+
+// Along the middle of a stroke, one oil is the background and the other is in several dots.
+fn expect_dots(tab: BrowserTab, y: Int, dot: Look, background: Look) {
+  looks = List.filled_by(60, k => look_at(tab, 400 + k * 5, y + k % 3 * 8 - 8))
+  expect 4 <= looks.count(look => look == dot) < looks.count(look => look == background)
+}
+
+test "both ends of the paint slider make dots" {
+  set_time_limit(600s)
+  tab = open_large_film()
+  wait(2s)
+  tab.click("Paint")
+  expect tab.value("Share of gold") == "41"
+  ends = [paint_with_end(tab, "min", 220.0), paint_with_end(tab, "max", 440.0)]
+  run_for(tab, 10s)
+  expect_dots(tab, 220, :gold, :ink)
+  expect_dots(tab, 440, :ink, :gold)
+  expect ends == ["38", "62"]
+}
