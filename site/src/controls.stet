@@ -1,7 +1,7 @@
 // The dock of tools and settings.
 import icons { Icon }
 import ./cost { Heat }
-import ./tools { Percent, Tool }
+import ./tools { Percent, Tool, least_gold, most_gold }
 import ./world { gentle_heat, is_melting }
 
 pub var tool = Tool.comb
@@ -35,7 +35,13 @@ pub view Dock() {
     if @tool == :paint {
       <label class="dial">
         "{@paint}% gold"
-        <input type="range" aria-label="Share of gold" min="34" max="66" value={edit @paint}/>
+        <input
+          type="range"
+          aria-label="Share of gold"
+          min={least_gold}
+          max={most_gold}
+          value={edit @paint}
+        />
       </label>
     }
     <label class="dial">

@@ -10,8 +10,11 @@ pub table Tool | label: Str | radius: F32 | hint: Str {
   pull         | "Pull"     | 9           | "Rub over posts to pull them out."
 }
 
-// The share of a mixture that's gold.
-pub type Percent = Int where 0 <= it <= 100
+pub const least_gold = 34
+pub const most_gold = 66
+
+// The share of paint that's gold.
+pub type Percent = Int where least_gold <= it <= most_gold
 
 // One touch of a tool. `heading` is the way that it's moving, and is 1 long.
 pub data Dab { tool: Tool, at: Vec2, heading: Vec2 = vec2(1, 0), paint: Percent = 41 }

@@ -1,5 +1,6 @@
 import shading { vec2 }
 import ./marks { Mark }
+import ./tools { least_gold, most_gold }
 
 const middle: Vec2 = vec2(152, 92)
 
@@ -86,4 +87,36 @@ test "paint hides the flaws at posts too" {
   world.paint(cells_within(middle, 400), 41)
   world.survey()
   expect flaw_count(world) == 0
+}
+
+// Each share gets a dab of its own, in rows of eight.
+fn place_for(share: Percent) -> Vec2 {
+  k = share - least_gold
+  vec2(F32(19 + k % 8 * 38), F32(19 + k / 8 * 36))
+}
+
+// A cell and its six neighbors.
+const smallest_dot = 7
+
+// Whether the middle of a dab, which has room for one dot, has at least a dot's worth of each oil.
+fn has_pattern(world: World, at: Vec2) -> Bool {
+  cells = cells_within(at, 7)
+  cells.count(cell => world.film.gold[cell] > half_full + 40) >= smallest_dot
+    and cells.count(cell => world.film.gold[cell] < half_full - 40) >= smallest_dot
+}
+
+test "every share that can be painted settles into stripes or dots" {
+  set_time_limit(120s)
+  shares = List.filled_by(most_gold - least_gold + 1, k => Percent(least_gold + k))
+  var world = opened_for(2)
+  for share in shares {
+    world.touch(Dab { tool: :paint, at: place_for(share), paint: share })
+  }
+
+  run_for(edit world, 10)
+  for share in shares {
+    expect world.film.mixture(cell_at(place_for(share))) == 2048 * share / 100
+  }
+
+  expect shares.filter(share => not has_pattern(world, place_for(share))) == []
 }
