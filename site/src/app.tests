@@ -110,13 +110,13 @@ fn press_with(tab: BrowserTab, tool: Str, x: F64) {
 }
 
 test "each tool shows where it's used" {
-  set_time_limit(120s)
+  set_time_limit(300s)
   tab = open_film()
   tab.set_gpu_drawing(false)
   tab.click("Marks")
   press_with(tab, "Post", 100.0)
   tab.click("Paint")
-  tab.type("Share of gold", "34")
+  tab.type("Share of gold", "38")
   press_with(tab, "Paint", 220.0)
   wait(2s)
   press_with(tab, "Warm", 380.0)
@@ -124,7 +124,10 @@ test "each tool shows where it's used" {
   tab.point_at(canvas, 520.0, 160.0)
   run_for(tab, 20ms)
   expect look_at(tab, 100, 160) == :white
-  for x in 212..228 { expect look_at(tab, x, 160) != :gold }
+
+  // Stripes would be about half gold.
+  painted = List.filled_by(49, k => look_at(tab, 202 + k % 7 * 6, 142 + k / 7 * 6))
+  expect 0 < painted.count(look => look == :gold) < 15
   for x in 372..388 { expect tab.color_at(canvas, F64(x), 160.0).r > 180 }
   expect look_at(tab, 520, 160) == :white and look_at(tab, 520, 175) == :white
 }

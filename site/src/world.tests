@@ -1,5 +1,4 @@
 import shading { vec2 }
-import ./marks { Mark }
 import ./tools { least_gold, most_gold }
 
 const middle: Vec2 = vec2(152, 92)
@@ -75,7 +74,7 @@ test "the marks that paint covers fade where they are" {
 fn is_under_stroke(at: Vec2) -> Bool { (at.y - middle.y).abs() < 16 }
 
 // This leaves out the pairs that had met before the paint came.
-fn marks_under_stroke(world: World) -> List<Mark> {
+fn marks_under_stroke(world: World) -> List<marks.Mark> {
   world.marks.all.filter(mark => mark.state != :canceled and is_under_stroke(mark.goal))
 }
 
@@ -98,11 +97,11 @@ fn place_for(share: Percent) -> Vec2 {
 // A cell and its six neighbors.
 const smallest_dot = 7
 
-// Whether the middle of a dab, which has room for one dot, has at least a dot's worth of each oil.
+// Whether a dab has at least two dots' worth of each oil, well inside its rim.
 fn has_pattern(world: World, at: Vec2) -> Bool {
-  cells = cells_within(at, 7)
-  cells.count(cell => world.film.gold[cell] > half_full + 40) >= smallest_dot
-    and cells.count(cell => world.film.gold[cell] < half_full - 40) >= smallest_dot
+  cells = cells_within(at, 10)
+  cells.count(cell => world.film.gold[cell] > half_full + 40) >= 2 * smallest_dot
+    and cells.count(cell => world.film.gold[cell] < half_full - 40) >= 2 * smallest_dot
 }
 
 test "every share that can be painted settles into stripes or dots" {
