@@ -31,6 +31,7 @@ pub fn Sweeper.sweep(edit self, edit film: Film, plate: Plate) {
 
   var dice = @dice
   for border in @order {
+    // Each swap keeps these three rules, and so the whole sweep does.
     invariant film.total_gold() == old film.total_gold()
       and film.total_ink() == old film.total_ink()
     invariant film.has_posts_of(old film)

@@ -97,11 +97,7 @@ spec fn World.keeps_posts_of(self, earlier: Film) -> Bool {
 pub fn World.paint(edit self, cells: [Cell], percent: Percent) {
   claim @film.is_post == old @film.is_post
 
-  for cell in cells {
-    invariant @film.is_post == old @film.is_post
-
-    @film.paint(cell, Drops(capacity * percent / 100))
-  }
+  for cell in cells { @film.paint(cell, Drops(capacity * percent / 100)) }
 }
 
 // Does nothing off the film, or too near another post.
@@ -117,8 +113,6 @@ fn World.pull_posts(edit self, cells: [Cell]) {
   claim @film.gold == old @film.gold
 
   for cell in cells {
-    invariant @film.gold == old @film.gold
-
     if not @film.is_post[cell] { continue }
     @film.set_post(cell, false)
     @plate.set_coat(cell, false)
