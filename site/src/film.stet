@@ -16,6 +16,8 @@ pub type Film {
 
 // A perfectly mixed film, with this much gold in every cell.
 pub fn Film.new(gold: Drops) -> Film {
+  claim every cell in 0..cell_count { result.mixture(cell) == gold and not result.is_post[cell] }
+
   Film {
     gold: List.filled(cell_count, gold),
     ties: List.filled(border_count, 0),
@@ -31,6 +33,11 @@ pub spec fn Film.total_ink(self) -> Int { @gold.sum(gold => capacity - Int(gold)
 pub spec fn Film.has_posts_of(self, earlier: Film) -> Bool {
   @is_post == earlier.is_post
     and every cell in 0..cell_count { not @is_post[cell] or @gold[cell] == earlier.gold[cell] }
+}
+
+// Every drop is still tied to the cell that it was.
+pub spec fn Film.has_mixtures_of(self, earlier: Film) -> Bool {
+  every cell in 0..cell_count { @mixture(cell) == earlier.mixture(cell) }
 }
 
 // Nothing has changed but a border's ties, and the two cells that share it.
@@ -105,6 +112,7 @@ pub inline fn Film.try_swap(edit self, plate: Plate, border: Border, trade: Trad
 
   claim @total_gold() == old @total_gold() and @total_ink() == old @total_ink()
   claim @has_posts_of(old self)
+  claim @has_mixtures_of(old self)
   claim @differs_only_at(border, old self)
   claim if is_cold { @local_cost(plate, border) <= old @local_cost(plate, border) }
 

@@ -38,3 +38,11 @@ test "a post takes no part in a swap" {
   film.try_swap(Plate(255), border, -15, 65535)
   expect film.gold == specked().gold
 }
+
+test "a swap stretches a tie for each drop, so both cells keep their mixtures" {
+  crossed = lattice.border_on(each(0, cell, cell_count - 1), each(0..6))
+  var film = Film(900)
+  film.swap(crossed, 20)
+  expect film.gold[owner(crossed)] == 880 and film.gold[partner(crossed)] == 920
+  expect film.mixture(owner(crossed)) == 900 and film.mixture(partner(crossed)) == 900
+}

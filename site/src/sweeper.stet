@@ -27,14 +27,16 @@ pub fn Sweeper.new(seed: u32) -> Sweeper {
 pub fn Sweeper.sweep(edit self, edit film: Film, plate: Plate) {
   claim film.total_gold() == old film.total_gold() and film.total_ink() == old film.total_ink()
   claim film.has_posts_of(old film)
+  claim film.has_mixtures_of(old film)
   claim if plate.is_cold() { whole_cost.of(film, plate) <= whole_cost.of(old film, plate) }
 
   var dice = @dice
   for border in @order {
-    // Each swap keeps these three rules, and so the whole sweep does.
+    // Each swap keeps these four rules, and so the whole sweep does.
     invariant film.total_gold() == old film.total_gold()
       and film.total_ink() == old film.total_ink()
     invariant film.has_posts_of(old film)
+    invariant film.has_mixtures_of(old film)
     invariant if plate.is_cold() { whole_cost.of(film, plate) <= whole_cost.of(old film, plate) }
 
     spec before = film

@@ -41,6 +41,7 @@ pub fn World.new(seed: u32) -> World {
 pub fn World.step(edit self, oven: Heat) {
   claim @film.total_gold() == old @film.total_gold() and @film.total_ink() == old @film.total_ink()
   claim @film.has_posts_of(old @film)
+  claim @film.has_mixtures_of(old @film)
   claim if oven >= melting_heat { @marks.canceled_pairs == old @marks.canceled_pairs }
 
   // If this waited for the next survey, a film that had just cooled would seem to have no flaws.
