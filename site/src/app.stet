@@ -13,6 +13,9 @@ import ./tally { Tally }
 import ./tools { Tool }
 import ./world { World, is_melting }
 
+// The world is only ever stepped at the heat that the slider is set to.
+claim never uses World.step except [step_at_set_heat]
+
 const step_ms = 1000.0 / 60.0
 
 var screen: HTMLCanvasElement? = none
@@ -50,6 +53,12 @@ fn use_tool(edit hand: Hand, edit world: World, lens: Lens) {
   hand.rest(edit world)
 }
 
+fn step_at_set_heat(edit world: World) {
+  claim world.plate.oven == controls.oven
+
+  world.step(controls.oven)
+}
+
 // A browser may take its GPU away, as after a long sleep, and then have none for a while.
 task find_gpu {
   loop {
@@ -84,7 +93,7 @@ task play {
     graphics.resize_to_display(canvas)
     lens = Lens(F32(canvas.width) / F32(max(canvas.height, 1)))
     use_tool(edit hand, edit world, lens)
-    world.step(controls.oven)
+    step_at_set_heat(edit world)
     picture.draw(canvas, lens, world, hand.dab, controls.shows_marks)
     @tally = Tally.of(world, lens)
   }

@@ -1,6 +1,8 @@
 import test_tabs { BrowserTab, css, open_blank_tab, open_tab, wait }
+import ./cost { Heat }
 import ./flaws { Kind }
 import ./lattice { cells_within, center_of }
+import ./marks { Marks }
 import ./world { gentle_heat }
 
 with test_tabs
@@ -56,9 +58,9 @@ test "a browser with no GPU is told so" {
 }
 
 // The same world as the page's, after as many steps as `run_for` gives it.
-fn twin_after(seconds: u8) -> World {
+fn twin_after(seconds: u8, oven: Heat = gentle_heat) -> World {
   var twin = World(1)
-  for _ in 0..Int(seconds) * 60 + 10 { twin.step(gentle_heat) }
+  for _ in 0..Int(seconds) * 60 + 10 { twin.step(oven) }
   twin
 }
 
@@ -78,13 +80,26 @@ test "forks and loose ends are marked where they are, and counted, and flash as 
     marks.ripples.filter(ripple => 0.24 < ripple.progress < 0.33 and is_in_the_clear(ripple.at))
   expect flashes.size > 0 and flashes.all(ripple => look_on_film(tab, ripple.at) == :white)
 
+  expect card(tab) == card_for(marks)
+}
+
+// What the card should say in the window that `open_film` opens.
+fn card_for(marks: Marks) -> List<Text> {
   in_view = marks.all.filter(mark => mark.state == :present and Lens(610.0 / 367).shows(mark.at))
   forks = in_view.count(mark => mark.kind == :fork)
-  expect tab.texts(css(".legend li")) == [
-    "{forks} forks",
-    "{in_view.size - forks} loose ends",
-    "{marks.canceled_pairs} pairs canceled",
-  ]
+  ["{forks} forks", "{in_view.size - forks} loose ends", "{marks.canceled_pairs} pairs canceled"]
+}
+
+test "with the slider at off, the film goes just as one with no heat does" {
+  set_time_limit(120s)
+  tab = open_film()
+  tab.type("Heat", "0")
+  expect tab.is_visible("Heat: off")
+  run_for(tab, 2s)
+  expect card(tab) == card_for(twin_after(2, oven: 0).marks)
+
+  // Even one degree would have shown.
+  expect card(tab) != card_for(twin_after(2, oven: 1).marks)
 }
 
 // The twin's crests look gold and its troughs look like ink, where no mark covers them.
@@ -193,6 +208,7 @@ test "the card counts flaws at just those heats that the slider doesn't call mel
   tab = open_tab("/")
   for heat in 0..=160 {
     tab.type("Heat", "{heat}")
+    expect tab.is_visible("Heat: off") == (heat == 0)
     expect tab.is_visible("Heat: melting") == (heat >= 112)
     if heat >= 112 {
       expect card(tab) == ["Too hot to count", "0 pairs canceled"]

@@ -25,12 +25,23 @@ pub fn Plate.new(oven: Heat) -> Plate {
   }
 }
 
-pub inline fn Plate.heat(self, cell: Cell) -> Heat { max(@oven, @warmth[cell]) }
+pub inline fn Plate.heat(self, cell: Cell) -> Heat {
+  claim (result == 0) == (@oven == 0 and @warmth[cell] == 0)
+
+  max(@oven, @warmth[cell])
+}
 
 pub inline fn Plate.lure(self, cell: Cell) -> Lure { @lures[cell] }
 
-pub spec fn Plate.is_cold(self) -> Bool {
-  @oven == 0 and every warmth in @warmth { warmth == 0 }
+pub spec fn Plate.with_oven(self, oven: Heat) -> Plate { Plate { ..self, oven } }
+
+pub spec fn Plate.has_no_warmth(self) -> Bool { every warmth in @warmth { warmth == 0 } }
+
+pub spec fn Plate.is_cold(self) -> Bool { @oven == 0 and @has_no_warmth() }
+
+// The lamp's warmth is a degree less wherever there was any, so it's all gone in `max_heat` steps.
+pub spec fn Plate.has_cooled_from(self, earlier: Plate) -> Bool {
+  every cell in 0..cell_count { @warmth[cell] == max(Int(earlier.warmth[cell]) - 1, 0) }
 }
 
 pub fn Plate.warm(edit self, center: Vec2, radius: F32) {
@@ -56,6 +67,8 @@ fn to_lure(amount: F32) -> Lure { Lure(amount.round().to_int_clamped(-max_lure, 
 
 // Lets warmth and grooves fade a little.
 pub fn Plate.fade(edit self) {
+  claim @oven == old @oven and @has_cooled_from(old self)
+
   for cell in 0..cell_count {
     if @warmth[cell] > 0 { @warmth[cell] -= 1 }
     if @lures[cell] > @coats[cell] { @lures[cell] -= 1 }

@@ -8,6 +8,7 @@ import ./marks { Marks }
 import ./plate { Plate, coat_radius }
 import ./sweeper { Sweeper }
 import ./tools { Dab, Percent }
+import ./whole_cost
 
 // Warm enough for forks and loose ends to wander, and too cool to make new ones.
 pub const gentle_heat: Heat = 48
@@ -43,6 +44,16 @@ pub fn World.step(edit self, oven: Heat) {
   claim @film.has_posts_of(old @film)
   claim @film.has_mixtures_of(old @film)
   claim if oven >= melting_heat { @marks.canceled_pairs == old @marks.canceled_pairs }
+
+  // With the heat off and the lamp's warmth gone, the film's cost doesn't rise.
+  spec heated = (old @plate).with_oven(oven)
+  claim if oven == 0 and (old @plate).has_no_warmth() {
+    whole_cost.of(@film, heated) <= whole_cost.of(old @film, heated)
+  }
+
+  // Every swap is judged at this heat, so that rule holds outside the lamp's patch too.
+  claim before Film.try_swap(_, plate, _, _, _) { identical(plate, heated) }
+  claim @plate.oven == oven and @plate.has_cooled_from(old @plate)
 
   // If this waited for the next survey, a film that had just cooled would seem to have no flaws.
   has_crossed_melting = is_melting(oven) != is_melting(@plate.oven)
