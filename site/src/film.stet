@@ -60,15 +60,26 @@ pub fn Film.mixture(self, cell: Cell) -> Int {
   gold
 }
 
+// The cell has this mixture, or else it has no more of one oil to give up.
+pub spec fn Film.is_painted(self, cell: Cell, mixture: Int) -> Bool {
+  @mixture(cell) == mixture
+    or (@mixture(cell) > mixture and @gold[cell] == 0)
+    or (@mixture(cell) < mixture and @gold[cell] == capacity)
+}
+
 // Pours one oil into a cell in place of the other, to make this its mixture.
 pub fn Film.paint(edit self, cell: Cell, mixture: Drops) {
-  claim @has_posts_of(old self)
+  claim @is_post[cell] or @is_painted(cell, mixture)
+  claim @has_posts_of(old self) and @ties == old @ties
+  claim every other in 0..cell_count { other == cell or @gold[other] == (old @gold)[other] }
 
   if @is_post[cell] { return }
   @gold[cell] = Drops((Int(@gold[cell]) + mixture - @mixture(cell)).clamp(0, capacity))
 }
 
 pub fn Film.posts(self) -> List<Cell> {
+  claim every cell in 0..cell_count { result.has(cell) == @is_post[cell] }
+
   var posts = List<Cell>()
   for cell in 0..cell_count {
     if @is_post[cell] { posts.push(cell) }
@@ -80,7 +91,7 @@ pub fn Film.posts(self) -> List<Cell> {
 pub fn Film.set_post(edit self, cell: Cell, is_there: Bool) {
   claim @is_post[cell] == is_there
   claim every other in 0..cell_count { other == cell or @is_post[other] == (old @is_post)[other] }
-  claim @gold == old @gold
+  claim @gold == old @gold and @ties == old @ties
 
   @is_post[cell] = is_there
 }

@@ -60,8 +60,14 @@ pub fn snapped(at: Vec2) -> Vec2 {
   vec2(round(at.x + row / 2) - row / 2, row * row_height)
 }
 
+pub spec fn is_within(cell: Cell, center: Vec2, radius: F32) -> Bool {
+  (center_of(cell) - center).length() <= radius
+}
+
 // The cells that a circle covers. It stops at the rectangle's edges, as a brush should.
 pub fn cells_within(center: Vec2, radius: F32) -> List<Cell> {
+  claim every cell in result { is_within(cell, center, radius) }
+
   top = ((center.y - radius) / row_height).to_int_clamped(0, row_count)
   bottom = ((center.y + radius) / row_height).to_int_clamped(0, row_count)
   left = (center.x - radius).to_int_clamped(0, cells_in_two_rows)

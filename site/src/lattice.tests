@@ -28,3 +28,15 @@ test "a circle covers just the cells inside it, even at an edge" {
     .filter(cell => (center_of(cell) - center).length() <= 9.5)
   expect cells_within(center, 9.5) == inside
 }
+
+// A distance in tenths of a cell, which may be off the film.
+type Tenths = Int where -400 <= it <= 3500
+
+test "a circle of any size misses no cell inside it" (x: Tenths, y: Tenths, size: u8) {
+  (center, radius) = (vec2(F32(x), F32(y)) / 10, F32(size) / 6)
+  covered = Set.of(cells_within(center, radius))
+  for cell in 0..cell_count {
+    // Rounding may go either way on the rim itself.
+    if (center_of(cell) - center).length() < radius - 0.001 { expect covered.has(cell) }
+  }
+}

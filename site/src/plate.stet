@@ -35,7 +35,9 @@ pub inline fn Plate.lure(self, cell: Cell) -> Lure { @lures[cell] }
 
 pub spec fn Plate.with_oven(self, oven: Heat) -> Plate { Plate { ..self, oven } }
 
-pub spec fn Plate.has_no_warmth(self) -> Bool { every warmth in @warmth { warmth == 0 } }
+pub spec fn Plate.has_no_warmth(self) -> Bool {
+  every warmth in @warmth { warmth == 0 }
+}
 
 pub spec fn Plate.is_cold(self) -> Bool { @oven == 0 and @has_no_warmth() }
 

@@ -3,11 +3,11 @@ import shading { Vec2 }
 import ./cost { Drops, Heat, capacity, half_full, max_heat }
 import ./film { Film }
 import ./flaws { Finder }
-import ./lattice { Cell, cell_at, cell_count, cells_within, center_of, neighbor }
+import ./lattice { Cell, cell_at, cell_count, cells_within, center_of, is_within, neighbor }
 import ./marks { Marks }
 import ./plate { Plate, coat_radius }
 import ./sweeper { Sweeper }
-import ./tools { Dab, Percent }
+import ./tools { Dab, Percent, Tool }
 import ./whole_cost
 
 // Warm enough for forks and loose ends to wander, and too cool to make new ones.
@@ -90,8 +90,30 @@ fn has_stripes(film: Film, plate: Plate, cell: Cell) -> Bool {
 }
 
 pub fn World.touch(edit self, dab: Dab) {
-  claim if dab.tool != :paint { @film.gold == old @film.gold }
-  claim if dab.tool != :pull { @keeps_posts_of(old @film) }
+  claim @differs_only_by(dab.tool, old self)
+
+  // A tool leaves alone all that's outside its rim.
+  claim every cell in 0..cell_count {
+    is_within(cell, dab.at, dab.tool.radius) or @is_same_at(cell, old self)
+  }
+
+  // A post lands on the cell that was tapped and on no other, if there's room for it.
+  claim if dab.tool == :post {
+    every cell in 0..cell_count {
+      @film.is_post[cell]
+        == ((old @film).is_post[cell] or (cell == cell_at(dab.at) and has_room(old @film, dab.at)))
+    }
+  }
+
+  claim if dab.tool == :pull {
+    every cell in cells_within(dab.at, dab.tool.radius) { not @film.is_post[cell] }
+  }
+
+  claim if dab.tool == :paint {
+    every cell in cells_within(dab.at, dab.tool.radius) {
+      @film.is_post[cell] or @film.is_painted(cell, capacity * dab.paint / 100)
+    }
+  }
 
   match dab.tool {
     :paint => @paint(cells_within(dab.at, dab.tool.radius), dab.paint)
@@ -102,20 +124,49 @@ pub fn World.touch(edit self, dab: Dab) {
   }
 }
 
-spec fn World.keeps_posts_of(self, earlier: Film) -> Bool {
-  every cell in 0..cell_count { @film.is_post[cell] or not earlier.is_post[cell] }
+// All that has changed is this tool's to change, however often it has been used.
+pub spec fn World.differs_only_by(self, tool: Tool, earlier: World) -> Bool {
+  identical(@marks, earlier.marks)
+    and @film.ties == earlier.film.ties
+    and @plate.oven == earlier.plate.oven
+    and every cell in 0..cell_count {
+      (was_post, is_post) = (earlier.film.is_post[cell], @film.is_post[cell])
+      (is_post == was_post or tool == (if is_post { :post } else { :pull }))
+        and (@film.gold[cell] == earlier.film.gold[cell] or (tool == :paint and not is_post))
+        and (@plate.warmth[cell] == earlier.plate.warmth[cell] or tool == :warm)
+        and (@plate.lure(cell) == earlier.plate.lure(cell) or tool == :comb)
+    }
 }
 
-pub fn World.paint(edit self, cells: [Cell], percent: Percent) {
+spec fn World.is_same_at(self, cell: Cell, earlier: World) -> Bool {
+  @film.gold[cell] == earlier.film.gold[cell]
+    and @film.is_post[cell] == earlier.film.is_post[cell]
+    and @plate.warmth[cell] == earlier.plate.warmth[cell]
+    and @plate.lure(cell) == earlier.plate.lure(cell)
+}
+
+// The place is on the film, and no post is near enough for their coats to touch.
+spec fn has_room(film: Film, at: Vec2) -> Bool {
+  is_within(cell_at(at), at, 1)
+    and every near in cells_within(center_of(cell_at(at)), coat_radius * 2) {
+      not film.is_post[near]
+    }
+}
+
+fn World.paint(edit self, cells: [Cell], percent: Percent) {
   claim @film.is_post == old @film.is_post
+  claim every cell in cells {
+    @film.is_post[cell] or @film.is_painted(cell, capacity * percent / 100)
+  }
 
   for cell in cells { @film.paint(cell, Drops(capacity * percent / 100)) }
 }
 
 // Does nothing off the film, or too near another post.
-pub fn World.place_post(edit self, at: Vec2) {
+fn World.place_post(edit self, at: Vec2) {
   cell = cell_at(at)
-  if (center_of(cell) - at).length() > 1 { return }
+  is_on_film = (center_of(cell) - at).length() <= 1
+  if not is_on_film { return }
   if cells_within(center_of(cell), coat_radius * 2).any(near => @film.is_post[near]) { return }
   @film.set_post(cell, true)
   @plate.set_coat(cell, true)

@@ -119,3 +119,55 @@ test "every share that can be painted settles into stripes or dots" {
 
   expect shares.filter(share => not has_pattern(world, place_for(share))) == []
 }
+
+// A world that's quick to make, since its oils haven't begun to separate.
+fn blank() -> World {
+  World { film: Film(half_full), plate: Plate(0), sweeper: Sweeper(1) }
+}
+
+test "a tap anywhere on the film has a cell under it, even at the very edge" {
+  for x in 0..=610 {
+    for y in 0..=367 {
+      at = vec2(F32(x), F32(y)) / 2
+      expect (center_of(cell_at(at)) - at).length() < 0.67
+    }
+  }
+}
+
+test "a tap that's off the film, or nowhere, places no post" {
+  var world = blank()
+  nowhere = F32(-1).sqrt()
+  at = each(vec2(-3, 50), vec2(309, 50), vec2(50, -3), vec2(50, 188), vec2(nowhere, nowhere))
+  world.touch(Dab { tool: :post, at })
+  expect world.film.posts().is_empty()
+}
+
+// These are all in one corner of the film, so that taps are often close together.
+type Column = Int where 0 <= it < 24
+type Row = Int where 0 <= it < 12
+data Tap { is_pull: Bool, column: Column, row: Row }
+
+fn is_near(a: Vec2, b: Vec2, reach: F32) -> Bool { (a - b).length() <= reach }
+
+test "posts and their coats agree with a plain list of places" (taps: List<Tap>) {
+  var world = blank(), places = List<Vec2>()
+  for tap in taps {
+    center = vec2(F32(tap.column) + F32(tap.row % 2) / 2, F32(tap.row) * 0.8660254)
+    at = center + vec2(0.31, -0.2)
+    world.touch(Dab { tool: if tap.is_pull { :pull } else { :post }, at })
+    if tap.is_pull {
+      places.retain(place => not is_near(place, at, 9))
+    } else if not places.any(place => is_near(place, center, 4.2)) {
+      places.push(center)
+    }
+
+    posts = world.film.posts().map(post => center_of(post))
+    expect posts.size == places.size and places.all(place => posts.has(place))
+  }
+
+  for _ in 0..90 { world.plate.fade() }
+  for cell in 0..cell_count {
+    is_coated = places.any(place => is_near(place, center_of(cell), 2.1))
+    expect world.plate.lure(cell) == if is_coated { 90 } else { 0 }
+  }
+}
