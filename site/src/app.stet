@@ -5,6 +5,7 @@ import graphics
 import router
 import shading { Vec2, vec2 }
 import ./controls { Dock }
+import ./film { Film }
 import ./hand { Hand }
 import ./legend { Legend }
 import ./lens { Lens }
@@ -15,6 +16,11 @@ import ./world { World, is_melting }
 
 // The world is only ever stepped at the heat that the slider is set to.
 claim never uses World.step except [step_at_set_heat]
+
+// The film is only ever touched by the hand, and its posts and paint only changed by a touch.
+claim never uses World.touch except [Hand.move_to, Hand.rest]
+claim never uses Film.set_post except [World.touch]
+claim never uses Film.paint except [World.touch]
 
 const step_ms = 1000.0 / 60.0
 

@@ -1,7 +1,7 @@
-import shading { direction }
+import shading { direction, saturate }
 import ./cost { half_full, stripe_spacing }
-import ./lattice { cell_at, cells_within }
-import ./world { gentle_heat }
+import ./lattice { cell_at, cell_count, cells_within, center_of }
+import ./world { blank, gentle_heat }
 
 const middle: Vec2 = vec2(150, 90)
 
@@ -68,8 +68,64 @@ test "a fence of posts holds a gold stripe until it's pulled" {
   expect 8 <= posts.size <= 10 and world.film.posts() == posts
   for post in posts { expect world.film.gold[post + 1] > half_full }
   expect world.marks.all.count(
-    mark => posts.any(post => (lattice.center_of(post) - mark.goal).length() < 2)
+    mark => posts.any(post => (center_of(post) - mark.goal).length() < 2)
   ) < 4
   drag(edit world, :pull, middle, middle + vec2(40, 0))
   expect world.film.posts().is_empty()
+}
+
+type Across = Int where 0 <= it <= 305
+type Down = Int where 0 <= it <= 183
+data Place { x: Across, y: Down }
+
+fn Place.on_film(self) -> Vec2 { vec2(F32(@x), F32(@y)) }
+
+fn distance_to_line(at: Vec2, from: Vec2, to: Vec2) -> F32 {
+  share = saturate((at - from).dot(to - from) / max((to - from).length_squared(), 0.001))
+  (at - from.mix(to, share)).length()
+}
+
+test "a fence follows its stroke, from end to end" (start: Place, end: Place) {
+  (from, to) = (start.on_film(), end.on_film())
+  var world = blank()
+  drag(edit world, :post, from, to)
+  posts = world.film.posts().map(post => center_of(post))
+  expect posts.all(post => distance_to_line(post, from, to) < 0.7)
+
+  // Posts keep 4.2 apart, and a dab may miss a place by a cell.
+  for percent in 0..=100 {
+    expect posts.any(post => (post - from.mix(to, F32(percent) / 100)).length() < 5.9)
+  }
+}
+
+test "a stroke of paint has no gaps, and stays within the brush" (start: Place, end: Place) {
+  (from, to) = (start.on_film(), end.on_film())
+  var world = blank()
+  drag(edit world, :paint, from, to)
+  for cell in 0..cell_count {
+    distance = distance_to_line(center_of(cell), from, to)
+    if distance < 15.9 { expect world.film.mixture(cell) == 839 }
+    if distance > 17.1 { expect world.film.mixture(cell) == half_full }
+  }
+}
+
+test "a slow stroke makes the same fence as a quick one" {
+  var quick = blank(), slow = blank(), hand = Hand(:post, middle)
+  drag(edit quick, :post, middle, middle + vec2(40.25, 0))
+  for quarter in 0..=161 {
+    hand.move_to(edit slow, middle + vec2(F32(quarter) / 4, 0), true)
+  }
+
+  expect slow.film.posts() == quick.film.posts() and slow.film.posts().size == 9
+}
+
+test "the comb points along a shaky stroke, and turns with it" {
+  var world = blank(), hand = Hand(:comb, middle)
+  for k in 0..30 {
+    hand.move_to(edit world, middle + vec2(F32(k % 2), F32(k)), true)
+    if k > 10 { expect (hand.dab.heading - vec2(0, 1)).length() < 0.15 }
+  }
+
+  hand.move_to(edit world, middle + vec2(-40, 29), true)
+  expect (hand.dab.heading - vec2(-1, 0)).length() < 0.02
 }

@@ -91,29 +91,7 @@ fn has_stripes(film: Film, plate: Plate, cell: Cell) -> Bool {
 
 pub fn World.touch(edit self, dab: Dab) {
   claim @differs_only_by(dab.tool, old self)
-
-  // A tool leaves alone all that's outside its rim.
-  claim every cell in 0..cell_count {
-    is_within(cell, dab.at, dab.tool.radius) or @is_same_at(cell, old self)
-  }
-
-  // A post lands on the cell that was tapped and on no other, if there's room for it.
-  claim if dab.tool == :post {
-    every cell in 0..cell_count {
-      @film.is_post[cell]
-        == ((old @film).is_post[cell] or (cell == cell_at(dab.at) and has_room(old @film, dab.at)))
-    }
-  }
-
-  claim if dab.tool == :pull {
-    every cell in cells_within(dab.at, dab.tool.radius) { not @film.is_post[cell] }
-  }
-
-  claim if dab.tool == :paint {
-    every cell in cells_within(dab.at, dab.tool.radius) {
-      @film.is_post[cell] or @film.is_painted(cell, capacity * dab.paint / 100)
-    }
-  }
+  claim @shows_dab(dab, old self)
 
   match dab.tool {
     :paint => @paint(cells_within(dab.at, dab.tool.radius), dab.paint)
@@ -135,6 +113,24 @@ pub spec fn World.differs_only_by(self, tool: Tool, earlier: World) -> Bool {
         and (@film.gold[cell] == earlier.film.gold[cell] or (tool == :paint and not is_post))
         and (@plate.warmth[cell] == earlier.plate.warmth[cell] or tool == :warm)
         and (@plate.lure(cell) == earlier.plate.lure(cell) or tool == :comb)
+    }
+}
+
+// The dab has done its job inside its tool's rim, and has left alone all that's outside it.
+pub spec fn World.shows_dab(self, dab: Dab, earlier: World) -> Bool {
+  (every cell in 0..cell_count {
+    is_within(cell, dab.at, dab.tool.radius) or @is_same_at(cell, earlier)
+  })
+    and match dab.tool {
+      :post => every cell in 0..cell_count {
+        is_new = cell == cell_at(dab.at) and has_room(earlier.film, dab.at)
+        @film.is_post[cell] == (earlier.film.is_post[cell] or is_new)
+      }
+      :pull => every cell in cells_within(dab.at, dab.tool.radius) { not @film.is_post[cell] }
+      :paint => every cell in cells_within(dab.at, dab.tool.radius) {
+        @film.is_post[cell] or @film.is_painted(cell, capacity * dab.paint / 100)
+      }
+      :comb | :warm => true
     }
 }
 

@@ -121,7 +121,7 @@ test "every share that can be painted settles into stripes or dots" {
 }
 
 // A world that's quick to make, since its oils haven't begun to separate.
-fn blank() -> World {
+pub fn blank() -> World {
   World { film: Film(half_full), plate: Plate(0), sweeper: Sweeper(1) }
 }
 
