@@ -2,7 +2,7 @@ import test_tabs { BrowserTab, css, open_blank_tab, open_tab, wait }
 import ./cost { Heat }
 import ./flaws { Kind }
 import ./lattice { cells_within, center_of }
-import ./marks { Marks }
+import ./marks { Mark, Marks }
 import ./world { gentle_heat }
 
 with test_tabs
@@ -10,10 +10,10 @@ with test_tabs
 const canvas = css("canvas")
 
 // The window is this size so that a cell is two pixels wide.
-fn open_film() -> BrowserTab {
+fn open_film(is_tall: Bool = false) -> BrowserTab {
   tab = open_blank_tab()
   tab.add_gpu()
-  tab.resize(610, 367)
+  if is_tall { tab.resize(367, 610) } else { tab.resize(610, 367) }
   tab.visit("/?seed=1")
   tab
 }
@@ -70,9 +70,7 @@ test "forks and loose ends are marked where they are, and counted, and flash as 
   run_for(tab, 3s)
   marks = twin_after(3).marks
   for (kind, look) in [(Kind.fork, Look.mint), (Kind.loose_end, Look.pink)] {
-    shown = marks.all
-      .filter(mark => mark.kind == kind and mark.strength == 1 and is_in_the_clear(mark.at))
-      .filter(mark => marks.ripples.all(ripple => (ripple.at - mark.at).length() > 11))
+    shown = plain_marks(marks).filter(mark => mark.kind == kind)
     expect shown.size > 2 and shown.all(mark => look_on_film(tab, mark.at) == look)
   }
 
@@ -81,6 +79,13 @@ test "forks and loose ends are marked where they are, and counted, and flash as 
   expect flashes.size > 0 and flashes.all(ripple => look_on_film(tab, ripple.at) == :white)
 
   expect card(tab) == card_for(marks)
+}
+
+// The marks that are at full strength, and clear of any flash.
+fn plain_marks(marks: Marks) -> List<Mark> {
+  marks.all
+    .filter(mark => mark.strength == 1 and is_in_the_clear(mark.at))
+    .filter(mark => marks.ripples.all(ripple => (ripple.at - mark.at).length() > 11))
 }
 
 // What the card should say in the window that `open_film` opens.
@@ -246,4 +251,88 @@ test "both ends of the paint slider make dots" {
   expect_dots(tab, 220, :gold, :ink)
   expect_dots(tab, 440, :ink, :gold)
   expect ends == ["38", "62"]
+}
+
+// A film with no marks or flashes on it, so that only posts and the tool look white.
+fn open_unmarked(tool: Str, is_tall: Bool = false) -> BrowserTab {
+  tab = open_film(is_tall: is_tall)
+  tab.set_gpu_drawing(false)
+  tab.click("Marks")
+  tab.click(tool)
+  tab
+}
+
+// Presses at the first of these pixels, drags through the rest, and lets go.
+fn stroke(tab: BrowserTab, pixels: [(F64, F64)]) {
+  for k, (x, y) in pixels {
+    tab.point_at(canvas, x, y)
+    if k == 0 { tab.pointer_down() }
+    wait(50ms)
+  }
+
+  tab.pointer_up()
+}
+
+// Takes the pointer off the film, and draws a few frames.
+fn stand_back(tab: BrowserTab) {
+  tab.hover("Marks")
+  tab.set_gpu_drawing(true)
+  wait(50ms)
+  tab.set_gpu_drawing(false)
+}
+
+// Those of these pixels that are on a post.
+fn posts_among(tab: BrowserTab, pixels: [(Int, Int)]) -> List<(Int, Int)> {
+  stand_back(tab)
+  pixels.filter(((x, y)) => look_at(tab, x, y) == :white)
+}
+
+test "a post stays where it's tapped until Pull rubs it out, in a wide window or a tall one" {
+  set_time_limit(120s)
+  tab = open_unmarked("Post", is_tall: each(false, true))
+  taps = [(60, 180), (120, 180), (150, 180), (300, 140)]
+  expect posts_among(tab, taps) == []
+  for (x, y) in taps { stroke(tab, [(F64(x), F64(y))]) }
+  wait(1s)
+  expect posts_among(tab, taps) == taps
+
+  // This passes over the second post, and 15 cells from the third.
+  tab.click("Pull")
+  stroke(tab, [(120.0, 130.0), (120.0, 230.0)])
+  expect posts_among(tab, taps) == [(60, 180), (150, 180), (300, 140)]
+}
+
+test "stripes follow a drag of the comb, in a wide window or a tall one" {
+  set_time_limit(120s)
+  tab = open_unmarked("Comb", is_tall: each(false, true))
+  (from, heading) = (vec2(60, 110), vec2(12, 5) / 13)
+  stroke(tab, [(60.0, 110.0), (300.0, 210.0)])
+  tab.hover("Marks")
+  run_for(tab, 2s)
+
+  // Stripes are 15 pixels apart, and one of gold runs down the middle of the stroke.
+  for along in 2..=4 {
+    for half_stripe in -4..=4 {
+      at = from + vec2(F32(along) * 45, F32(half_stripe) * 7.5).rotate(heading)
+      look = look_at(tab, at.x.to_int_clamped(), at.y.to_int_clamped())
+      expect look == if half_stripe % 2 == 0 { :gold } else { :ink }
+    }
+  }
+}
+
+test "the marks can be turned off and on again, and are counted all the while" {
+  set_time_limit(120s)
+  tab = open_film()
+  tab.set_gpu_drawing(false)
+  var twin = World(1)
+  for (time, steps, is_shown) in [(3s, 190, false), (0s, 10, true)] {
+    tab.click("Marks")
+    expect tab.is_checked("Marks") == is_shown
+    run_for(tab, time)
+    for _ in 0..steps { twin.step(gentle_heat) }
+    expect card(tab) == card_for(twin.marks)
+
+    looks = plain_marks(twin.marks).map(mark => look_on_film(tab, mark.at))
+    expect looks.size > 4 and looks.all(look => (look is :mint | :pink) == is_shown)
+  }
 }
