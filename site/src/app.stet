@@ -27,7 +27,9 @@ const step_ms = 1000.0 / 60.0
 var screen: HTMLCanvasElement? = none
 var has_gpu: Bool? = none
 var tally = Tally {}
-var is_pressed = false
+
+// The id of the pointer that's pressing the tool on the film, if one is.
+var presser: Int? = none
 
 // The pointer's moves since the last frame. `uv` runs from (0, 0) to (1, 1) across the window.
 var moves: List<Move> = []
@@ -36,8 +38,11 @@ data Move { tool: Tool, uv: Vec2, is_pressed: Bool }
 
 const out_of_sight: Vec2 = vec2(-99, -99)
 
+// There's only one tool, so while one finger presses it, the others are ignored.
+fn has_tool(event: PointerEvent) -> Bool { @presser is none or @presser == event.id }
+
 fn follow(event: PointerEvent, is_down: Bool) {
-  @is_pressed = is_down
+  @presser = if is_down { event.id } else { none }
   uv = vec2(F32(event.x / max(event.width, 1.0)), F32(event.y / max(event.height, 1.0)))
   if @has_gpu == true {
     @moves.push(Move { tool: controls.tool, uv, is_pressed: is_down })
@@ -45,7 +50,7 @@ fn follow(event: PointerEvent, is_down: Bool) {
 }
 
 fn lift_hand() {
-  @is_pressed = false
+  @presser = none
   @moves.push(Move { tool: controls.tool, uv: out_of_sight, is_pressed: false })
 }
 
@@ -115,10 +120,10 @@ view Page() {
         lift_hand()
         follow(event, event.button == 0)
       }
-      on.pointermove={follow(event, @is_pressed)}
-      on.pointerup={follow(event, false)}
-      on.pointercancel={lift_hand()}
-      on.pointerleave={lift_hand()}
+      on.pointermove={if has_tool(event) { follow(event, @presser is not none) }}
+      on.pointerup={if has_tool(event) { follow(event, false) }}
+      on.pointercancel={if has_tool(event) { lift_hand() }}
+      on.pointerleave={if has_tool(event) { lift_hand() }}
     ></canvas>
     <Legend tally={@tally} is_too_hot={is_melting(controls.oven)}/>
     <Dock/>

@@ -336,3 +336,40 @@ test "the marks can be turned off and on again, and are counted all the while" {
     expect looks.size > 4 and looks.all(look => (look is :mint | :pink) == is_shown)
   }
 }
+
+// Where posts show along a level line of pixels.
+fn posts_in_row(tab: BrowserTab, from: Int, to: Int, y: Int) -> List<(Int, Int)> {
+  posts_among(tab, List.filled_by((to - from) / 3 + 1, k => (from + k * 3, y)))
+}
+
+test "two fingers get no fence between them" {
+  set_time_limit(120s)
+  tab = open_unmarked("Post")
+  tab.finger_down(canvas, 100.0, 180.0)
+  tab.finger_down(canvas, 200.0, 180.0, finger: 2)
+  tab.finger_move(canvas, 90.0, 180.0)
+  tab.finger_up()
+
+  // The finger that came last has the tool, and keeps it when the other lifts.
+  tab.finger_move(canvas, 260.0, 180.0, finger: 2)
+  tab.finger_up(finger: 2)
+  expect posts_in_row(tab, 110, 190, 180) == []
+  expect posts_among(tab, [(100, 180), (200, 180)]).size == 2
+  expect posts_in_row(tab, 230, 260, 180).size >= 3
+}
+
+test "only a press of the main button uses the tool, and an interrupted touch ends" {
+  set_time_limit(120s)
+  tab = open_unmarked("Post")
+  tab.point_at(canvas, 100.0, 180.0)
+  tab.right_click(canvas)
+  stroke(tab, [(140.0, 180.0)])
+  tab.point_at(canvas, 180.0, 180.0)
+  wait(50ms)
+  tab.finger_down(canvas, 220.0, 180.0)
+  tab.cancel_touch()
+  tab.point_at(canvas, 260.0, 180.0)
+  wait(50ms)
+  visited = [(100, 180), (140, 180), (180, 180), (220, 180), (260, 180)]
+  expect posts_among(tab, visited) == [(140, 180), (220, 180)]
+}
