@@ -44,14 +44,17 @@ fn has_tool(event: PointerEvent) -> Bool { @presser is none or @presser == event
 fn follow(event: PointerEvent, is_down: Bool) {
   @presser = if is_down { event.id } else { none }
   uv = vec2(F32(event.x / max(event.width, 1.0)), F32(event.y / max(event.height, 1.0)))
-  if @has_gpu == true {
-    @moves.push(Move { tool: controls.tool, uv, is_pressed: is_down })
-  }
+  record(Move { tool: controls.tool, uv, is_pressed: is_down })
 }
 
 fn lift_hand() {
   @presser = none
-  @moves.push(Move { tool: controls.tool, uv: out_of_sight, is_pressed: false })
+  record(Move { tool: controls.tool, uv: out_of_sight, is_pressed: false })
+}
+
+// While there's no GPU the film can't be seen, so a move only lifts the tool off it.
+fn record(move: Move) {
+  if @has_gpu == true { @moves.push(move) } else { @moves = [Move { ..move, is_pressed: false }] }
 }
 
 fn use_tool(edit hand: Hand, edit world: World, lens: Lens) {

@@ -373,3 +373,19 @@ test "only a press of the main button uses the tool, and an interrupted touch en
   visited = [(100, 180), (140, 180), (180, 180), (220, 180), (260, 180)]
   expect posts_among(tab, visited) == [(140, 180), (220, 180)]
 }
+
+test "a tool that's let go while the GPU is away stops working" {
+  set_time_limit(120s)
+  tab = open_unmarked("Warm")
+  tab.point_at(canvas, 300.0, 160.0)
+  tab.pointer_down()
+  wait(50ms)
+  tab.lose_gpu(missing_for: 1s)
+  wait(50ms)
+  tab.pointer_up()
+  run_for(tab, 4s)
+  expect not tab.is_visible("This page needs a browser with WebGPU.")
+
+  // The lamp would have melted the ink away.
+  expect List.filled_by(8, k => look_at(tab, 288 + k * 3, 150 + k * 3)).has(:ink)
+}
