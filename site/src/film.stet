@@ -1,7 +1,7 @@
 // The film of oil, and the swap that's the only way for oil to move in it. Other modules can't
 // write a Film's fields, so the claims here hold whatever they ask for.
 import ./cost { Drops, Ties, capacity, contrast_weight, max_ties, tie_weight }
-import ./lattice { Border, Cell, border_count, cell_count, neighbor, owner, partner }
+import ./lattice { Border, Cell, Side, border_count, cell_count, neighbor, owner, partner }
 import ./plate { Plate }
 
 // The drops of gold that a border's owner gives its partner, for as many of ink. If it's negative,
@@ -127,9 +127,35 @@ pub inline fn Film.try_swap(edit self, plate: Plate, border: Border, trade: Trad
   claim @differs_only_at(border, old self)
   claim if is_cold { @local_cost(plate, border) <= old @local_cost(plate, border) }
 
+  // The trade is made whole or not at all, and one that's possible and isn't uphill is always made.
+  claim @has_traded(border, trade, old self) or identical(self, old self)
+  claim if old @can_swap(border, trade) and old @is_no_dearer(plate, border, trade) {
+    @has_traded(border, trade, old self)
+  }
+
   if not @can_swap(border, trade) { return }
   heat = Int(plate.heat(owner(border)))
   if @rise(plate, border, trade) <= heat * heat * 64 * luck { @swap(border, trade) }
+}
+
+spec fn Film.has_traded(self, border: Border, trade: Trade, earlier: Film) -> Bool {
+  @gold[owner(border)] == earlier.gold[owner(border)] - trade
+    and @gold[partner(border)] == earlier.gold[partner(border)] + trade
+}
+
+spec fn Film.is_no_dearer(self, plate: Plate, border: Border, trade: Trade) -> Bool {
+  require @can_swap(border, trade)
+
+  @swapped(border, trade).local_cost(plate, border) <= @local_cost(plate, border)
+}
+
+// Only proofs use this, since they can't call a function that edits.
+fn Film.swapped(self, border: Border, trade: Trade) -> Film {
+  proved require @can_swap(border, trade)
+
+  var film = self
+  film.swap(border, trade)
+  film
 }
 
 // Neither cell is a post, and both have the drops to give.
@@ -154,11 +180,33 @@ inline fn Film.swap(edit self, border: Border, trade: Trade) {
 // How much a trade would add to the local cost, with the squares multiplied out.
 inline fn Film.rise(self, plate: Plate, border: Border, trade: Trade) -> Int {
   proved require @can_swap(border, trade)
+  claim result == @swapped(border, trade).local_cost(plate, border) - @local_cost(plate, border)
+
+  spec after = @swapped(border, trade)
+  proof rise_around(self, after, plate, owner(border), border / cell_count, -trade)
+  proof rise_around(self, after, plate, partner(border), border / cell_count + 3, trade)
 
   @rise_in_cell(plate, owner(border), -trade)
     + @rise_in_cell(plate, partner(border), trade)
     + @slope_between_cells(border) * trade
     + (14 * contrast_weight + tie_weight) * trade * trade
+}
+
+// How the cost around a cell rises when it gains gold from its neighbor on one side.
+proof fn rise_around(before: Film, after: Film, plate: Plate, cell: Cell, side: Side, gain: Trade) {
+  require after.gold[cell] == before.gold[cell] + gain
+  require every k in 0..6 {
+    after.gold[neighbor(cell, k)]
+      == before.gold[neighbor(cell, k)] - (if k == side { gain } else { 0 })
+  }
+
+  spec lead =
+    before.lead_over_neighbors(cell) + before.gold[cell] - before.gold[neighbor(cell, side)]
+  claim after.cost_around(plate, cell) - before.cost_around(plate, cell)
+      == before.rise_in_cell(plate, cell, gain)
+        + contrast_weight * gain * (2 * lead + 9 * gain) by {
+    cases side
+  }
 }
 
 inline fn Film.rise_in_cell(self, plate: Plate, cell: Cell, gain: Trade) -> Int {
