@@ -157,6 +157,14 @@ fn nearest(count: Size, from: Vec2, reach: F32, place: fn(Size) -> Vec2?) -> Siz
 }
 
 pub fn Marks.step(edit self) {
+  // Only a survey cancels a mark or brings one back, and a hidden mark stands still.
+  claim @canceled_pairs == old @canceled_pairs and @ripples.size <= old @ripples.size
+  claim every mark in @all {
+    any earlier in old @all {
+      mark.state == earlier.state and (mark.state != :hidden or identical(mark.at, earlier.at))
+    }
+  }
+
   for edit mark in @all {
     if mark.state != :hidden {
       mark.at = mark.at.mix(mark.goal, if mark.state == :canceled { 0.12 } else { 0.05 })

@@ -171,3 +171,13 @@ test "posts and their coats agree with a plain list of places" (taps: List<Tap>)
     expect world.plate.lure(cell) == if is_coated { 90 } else { 0 }
   }
 }
+
+test "paint hides flaws from 45% down and from 55% up, and heat does from 112 up" {
+  var world = blank()
+  cell = cell_at(middle)
+  for share in least_gold..=most_gold {
+    world.paint([cell], Percent(share))
+    expect has_stripes(world.film, Plate(111), cell) == (45 < share < 55)
+    expect not has_stripes(world.film, Plate(112), cell)
+  }
+}
