@@ -105,3 +105,14 @@ test "flaws that are still there never cancel, and no mark moves, whatever hides
     expect marks.all.all(mark => (mark.at - mark.goal).length() < 0.01)
   }
 }
+
+test "flaws pair up only within two stripes of each other" {
+  for (gap, pairs) in [(14, 1), (16, 0)] {
+    expect after([[fork(20), loose_end(F32(20 + gap))], []]).canceled_pairs == pairs
+  }
+}
+
+test "the mark of a flaw that wobbles into hiding doesn't go to another flaw" {
+  marks = after([[fork(199.5)], [fork(199.5)], [fork(200.5), loose_end(194)]])
+  expect marks.all.map(mark => (mark.state, mark.at.x)) == [(:hidden, 199.5), (:present, 194)]
+}

@@ -109,9 +109,10 @@ pub spec fn World.differs_only_by(self, tool: Tool, earlier: World) -> Bool {
     and @plate.oven == earlier.plate.oven
     and every cell in 0..cell_count {
       (was_post, is_post) = (earlier.film.is_post[cell], @film.is_post[cell])
+      added_warmth = Int(@plate.warmth[cell]) - earlier.plate.warmth[cell]
       (is_post == was_post or tool == (if is_post { :post } else { :pull }))
         and (@film.gold[cell] == earlier.film.gold[cell] or (tool == :paint and not is_post))
-        and (@plate.warmth[cell] == earlier.plate.warmth[cell] or tool == :warm)
+        and (added_warmth == 0 or (tool == :warm and added_warmth > 0))
         and (@plate.lure(cell) == earlier.plate.lure(cell) or tool == :comb)
     }
 }

@@ -181,3 +181,31 @@ test "paint hides flaws from 45% down and from 55% up, and heat does from 112 up
     expect not has_stripes(world.film, Plate(112), cell)
   }
 }
+
+test "a stripe doesn't seem to fork around the ink that's trapped under a post" {
+  var world = blank()
+  for cell in 0..cell_count {
+    is_gold = (center_of(cell).y - middle.y).abs() < 2 and cell != cell_at(middle)
+    world.film.paint(cell, if is_gold { 1110 } else { 940 })
+  }
+
+  world.survey()
+  expect flaws_near_middle(world) > 0
+  world.touch(Dab { tool: :post, at: middle })
+  world.survey()
+  expect flaws_near_middle(world) == 0
+}
+
+fn flaws_near_middle(world: World) -> Int {
+  world.marks.all.count(mark => mark.state == :present and is_near(mark.goal, middle, 10))
+}
+
+test "flaws are hidden and found again in the very step that the heat crosses melting" {
+  var world = World(7)
+  for _ in 0..steps_per_survey {
+    world.step(111)
+    expect flaw_count(world) > 0
+    world.step(112)
+    expect flaw_count(world) == 0
+  }
+}
