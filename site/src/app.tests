@@ -370,6 +370,10 @@ test "only a press of the main button uses the tool, and an interrupted touch en
   tab.cancel_touch()
   tab.point_at(canvas, 260.0, 180.0)
   wait(50ms)
+
+  // If that finger still had the tool, it would now pull its own post out.
+  tab.click("Pull")
+  wait(50ms)
   visited = [(100, 180), (140, 180), (180, 180), (220, 180), (260, 180)]
   expect posts_among(tab, visited) == [(140, 180), (220, 180)]
 }
