@@ -203,10 +203,7 @@ proof fn rise_around(before: Film, after: Film, plate: Plate, cell: Cell, side: 
   spec lead =
     before.lead_over_neighbors(cell) + before.gold[cell] - before.gold[neighbor(cell, side)]
   claim after.cost_around(plate, cell) - before.cost_around(plate, cell)
-      == before.rise_in_cell(plate, cell, gain)
-        + contrast_weight * gain * (2 * lead + 9 * gain) by {
-    cases side
-  }
+    == before.rise_in_cell(plate, cell, gain) + contrast_weight * gain * (2 * lead + 9 * gain)
 }
 
 inline fn Film.rise_in_cell(self, plate: Plate, cell: Cell, gain: Trade) -> Int {
