@@ -14,7 +14,8 @@ import ./tally { Tally }
 import ./tools { Tool }
 import ./world { World, is_melting }
 
-// The world is only ever stepped at the heat that the slider is set to.
+// Once the world is made, oil is only swapped in a step, at the heat that the slider is set to.
+claim never uses Film.try_swap except [World.new, World.step]
 claim never uses World.step except [step_at_set_heat]
 
 // The film is only ever touched by the hand, and its posts and paint only changed by a touch.
