@@ -26,6 +26,7 @@ pub fn Plate.new(oven: Heat) -> Plate {
 }
 
 pub inline fn Plate.heat(self, cell: Cell) -> Heat {
+  claim result == if @warmth[cell] > @oven { @warmth[cell] } else { @oven }
   claim (result == 0) == (@oven == 0 and @warmth[cell] == 0)
 
   max(@oven, @warmth[cell])
