@@ -196,6 +196,15 @@ test "a melting film is too hot to count, and its flaws aren't canceled" {
   expect card(tab) == ["Too hot to count", pairs]
 }
 
+test "the card doesn't call the film perfect as the slider comes down from melting" {
+  set_time_limit(120s)
+  tab = open_large_film()
+  tab.type("Heat", "112")
+  wait(100ms)
+  tab.type("Heat", "48")
+  expect not card(tab).has("0 forks")
+}
+
 test "the card goes on counting under the lamp" {
   set_time_limit(120s)
   tab = open_large_film()
