@@ -1,3 +1,4 @@
+import random
 import test_tabs { BrowserTab, css, open_blank_tab, open_tab, wait }
 import ./cost { Heat }
 import ./flaws { Kind }
@@ -204,6 +205,27 @@ test "the card doesn't call the film perfect as the slider comes down from melti
   tab.type("Heat", "48")
   expect not card(tab).has("0 forks")
 }
+
+// These are on both sides of melting, and the waits are both shorter and longer than a step.
+const some_heats = [0, 48, 111, 112, 160]
+const some_waits = [0ms, 7ms, 40ms]
+
+test "whenever the card gives counts, they're of flaws that could be seen" {
+  set_time_limit(120s)
+  tab = open_large_film()
+  tab.set_frame_rate(144)
+  wait(100ms)
+  var rng = random.new(1)
+  for turn in 0..80 {
+    if turn == 60 { tab.lose_gpu() }
+    heat = some_heats[rng.below(some_heats.size)]
+    tab.type("Heat", "{heat}")
+    wait(some_waits[rng.below(some_waits.size)])
+    expect card(tab)[0] == "Too hot to count" or (heat < 112 and counts_forks(tab))
+  }
+}
+
+fn counts_forks(tab: BrowserTab) -> Bool { (card(tab)[0].cut(' ').0.to_int() else 0) > 0 }
 
 test "the card goes on counting under the lamp" {
   set_time_limit(120s)
