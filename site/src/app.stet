@@ -129,7 +129,7 @@ view Page() {
       on.pointercancel={if has_tool(event) { lift_hand() }}
       on.pointerleave={if has_tool(event) { lift_hand() }}
     ></canvas>
-    <Legend tally={@tally} is_too_hot={is_melting(controls.oven)}/>
+    <Legend tally={@tally} is_set_to_melt={is_melting(controls.oven)}/>
     <Dock/>
     if @has_gpu == false {
       <p class="no-gpu">"This page needs a browser with WebGPU."</p>

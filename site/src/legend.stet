@@ -1,11 +1,12 @@
 // The card that names the page, and counts the marks.
 import ./tally { Tally }
 
-pub view Legend(tally: Tally, is_too_hot: Bool) {
+// The tally is from the film's last step, so the slider may have moved since, either way.
+pub view Legend(tally: Tally, is_set_to_melt: Bool) {
   <header class="panel legend">
     <h1>"Oils Tied Together"</h1>
     <ul>
-      if is_too_hot {
+      if is_set_to_melt or tally.was_melting {
         <li>"Too hot to count"</li>
       } else {
         <li class="forks">

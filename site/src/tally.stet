@@ -2,15 +2,17 @@
 import ./flaws { Kind }
 import ./lens { Lens }
 import ./marks { Marks }
-import ./world { World }
+import ./world { World, is_melting }
 
-pub data Tally { forks: Int = 0, loose_ends: Int = 0, canceled_pairs: Int = 0 }
+// If the film `was_melting`, all of its flaws were hidden, so their counts mean nothing.
+pub data Tally { forks: Int = 0, loose_ends: Int = 0, canceled_pairs: Int = 0, was_melting: Bool = false }
 
 pub fn Tally.of(world: World, lens: Lens) -> Tally {
   Tally {
     forks: count_in_view(world.marks, :fork, lens),
     loose_ends: count_in_view(world.marks, :loose_end, lens),
     canceled_pairs: world.marks.canceled_pairs,
+    was_melting: is_melting(world.plate.oven),
   }
 }
 
