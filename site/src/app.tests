@@ -424,3 +424,19 @@ test "a tool that's let go while the GPU is away stops working" {
   // The lamp would have melted the ink away.
   expect List.filled_by(8, k => look_at(tab, 288 + k * 3, 150 + k * 3)).has(:ink)
 }
+
+test "turning the screen under a finger lays no fence" {
+  set_time_limit(120s)
+  tab = open_unmarked("Post")
+  tab.point_at(canvas, 300.0, 150.0)
+  tab.pointer_down()
+  wait(50ms)
+  tab.resize(367, 610)
+  wait(50ms)
+  tab.point_at(canvas, 301.0, 150.0)
+  tab.pointer_up()
+
+  // The film now lies on its side, so the first post is at (150, 300).
+  expect posts_in_row(tab, 210, 240, 225) == []
+  expect posts_among(tab, [(150, 300), (301, 150)]).size == 2
+}
