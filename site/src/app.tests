@@ -440,3 +440,32 @@ test "turning the screen under a finger lays no fence" {
   expect posts_in_row(tab, 210, 240, 225) == []
   expect posts_among(tab, [(150, 300), (301, 150)]).size == 2
 }
+
+// The pixel at which a window of this size shows a place on the film.
+fn pixel_of(at: Vec2, window: Vec2) -> Vec2 {
+  lens = Lens(window.x / window.y)
+  (lens.turn(at) - lens.camera.top_left) / lens.camera.size * window
+}
+
+test "however the window changes during a press, posts go only where the pointer has been" {
+  set_time_limit(120s)
+
+  // It turns, narrows, widens or grows, with or without a frame before and after.
+  (width, height, pause) =
+    each((367, 610, 0ms), (400, 380, 50ms), (900, 367, 0ms), (915, 550, 50ms))
+  tab = open_unmarked("Post")
+  tab.point_at(canvas, 300.0, 100.0)
+  tab.pointer_down()
+  wait(pause)
+  tab.resize(width, height)
+  wait(pause)
+  tab.point_at(canvas, 301.0, 100.0)
+  tab.pointer_up()
+
+  (first, second) = (pixel_of(vec2(150, 50), vec2(F32(width), F32(height))), vec2(301, 100))
+  line = List
+    .filled_by(31, k => first.mix(second, F32(k) / 30))
+    .map(at => (at.x.to_int_clamped(), at.y.to_int_clamped()))
+  expect posts_among(tab, line[5..=25]) == []
+  expect posts_among(tab, [line[0], line[30]]).size == 2
+}
