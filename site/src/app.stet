@@ -32,10 +32,13 @@ var tally = Tally {}
 // The id of the pointer that's pressing the tool on the film, if one is.
 var presser: Int? = none
 
-// The pointer's moves since the last frame. `uv` runs from (0, 0) to (1, 1) across the window.
+// The window's size in pixels, as it was at the latest move.
+var window_size = vec2(1, 1)
+
+// The pointer's moves since the last frame, to places on the film.
 var moves: List<Move> = []
 
-data Move { tool: Tool, uv: Vec2, is_pressed: Bool }
+data Move { tool: Tool, at: Vec2, is_pressed: Bool }
 
 const out_of_sight: Vec2 = vec2(-99, -99)
 
@@ -43,14 +46,19 @@ const out_of_sight: Vec2 = vec2(-99, -99)
 fn has_tool(event: PointerEvent) -> Bool { @presser is none or @presser == event.id }
 
 fn follow(event: PointerEvent, is_down: Bool) {
+  size = vec2(F32(max(event.width, 1.0)), F32(max(event.height, 1.0)))
+
+  // When the window changes, the film jumps under the pointer, and that isn't a stroke.
+  if size != @window_size { lift_hand() }
+  @window_size = size
   @presser = if is_down { event.id } else { none }
-  uv = vec2(F32(event.x / max(event.width, 1.0)), F32(event.y / max(event.height, 1.0)))
-  record(Move { tool: controls.tool, uv, is_pressed: is_down })
+  at = Lens(size.x / size.y).on_film(vec2(F32(event.x), F32(event.y)) / size)
+  record(Move { tool: controls.tool, at, is_pressed: is_down })
 }
 
 fn lift_hand() {
   @presser = none
-  record(Move { tool: controls.tool, uv: out_of_sight, is_pressed: false })
+  record(Move { tool: controls.tool, at: out_of_sight, is_pressed: false })
 }
 
 // While there's no GPU the film can't be seen, so a move only lifts the tool off it.
@@ -58,11 +66,11 @@ fn record(move: Move) {
   if @has_gpu == true { @moves.push(move) } else { @moves = [Move { ..move, is_pressed: false }] }
 }
 
-fn use_tool(edit hand: Hand, edit world: World, lens: Lens) {
+fn use_tool(edit hand: Hand, edit world: World) {
   (hand.dab.tool, hand.dab.paint) = (controls.tool, controls.paint)
   for move in replace(edit @moves, []) {
     hand.dab.tool = move.tool
-    hand.move_to(edit world, lens.on_film(move.uv), move.is_pressed)
+    hand.move_to(edit world, move.at, move.is_pressed)
   }
 
   hand.rest(edit world)
@@ -107,7 +115,7 @@ task play {
     unspent -= step_ms
     graphics.resize_to_display(canvas)
     lens = Lens(F32(canvas.width) / F32(max(canvas.height, 1)))
-    use_tool(edit hand, edit world, lens)
+    use_tool(edit hand, edit world)
     step_at_set_heat(edit world)
     picture.draw(canvas, lens, world, hand.dab, controls.shows_marks)
     @tally = Tally.of(world, lens)
