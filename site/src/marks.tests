@@ -116,3 +116,11 @@ test "the mark of a flaw that wobbles into hiding doesn't go to another flaw" {
   marks = after([[fork(199.5)], [fork(199.5)], [fork(200.5), loose_end(194)]])
   expect marks.all.map(mark => (mark.state, mark.at.x)) == [(:hidden, 199.5), (:present, 194)]
 }
+
+test "two flaws that only slip over the film's edge don't cancel, hidden there or not" {
+  (from, to): (F32, F32) = each((0.0, 305.5), (305.5, 0.0))
+  marks = after([flaws_down(from), flaws_down(to)])
+  expect marks.canceled_pairs == 0 and marks.ripples.is_empty()
+}
+
+fn flaws_down(x: F32) -> List<Flaw> { [fork(x), Flaw { kind: :loose_end, at: vec2(x, 57) }] }
