@@ -1,4 +1,5 @@
 import shading { vec2 }
+import ./lattice { Cell, Side, cell_at, center_of, neighbor }
 
 fn fork(x: F32) -> Flaw { Flaw { kind: :fork, at: vec2(x, 50) } }
 
@@ -124,3 +125,34 @@ test "two flaws that only slip over the film's edge don't cancel, hidden there o
 }
 
 fn flaws_down(x: F32) -> List<Flaw> { [fork(x), Flaw { kind: :loose_end, at: vec2(x, 57) }] }
+
+// Going by neighbors crosses the edges as the oil does, without any sums on places.
+fn walk(from: Cell, side: Side, steps: Size) -> Cell {
+  var cell = from
+  for _ in 0..steps { cell = neighbor(cell, side) }
+  cell
+}
+
+fn fork_in(cell: Cell) -> Flaw { Flaw { kind: :fork, at: center_of(cell) } }
+
+test "flaws that stay put or hop into hiding never cancel, wherever they are on the film" {
+  // The middle, each edge and each corner.
+  start = cell_at(vec2(each(0.0, 150.0, 305.5), each(0.0, 90.0, 184.0)))
+  (steps, goes_into_hiding) = each((1, false), (1, true), (4, true), (8, true))
+  for apart in 0..6 {
+    cells = [start, walk(start, apart, 5)]
+    for first_way in 0..6 {
+      for second_way in 0..6 {
+        moved = [
+          fork_in(walk(cells[0], first_way, steps)),
+          fork_in(walk(cells[1], second_way, steps)),
+        ]
+        var marks = Marks()
+        marks.follow(cells.map(fork_in), _ => false)
+        for _ in 0..40 { marks.step() }
+        marks.follow(moved, at => goes_into_hiding and moved.any(flaw => flaw.at == at))
+        expect marks.canceled_pairs == 0
+      }
+    }
+  }
+}
