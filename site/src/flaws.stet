@@ -1,7 +1,7 @@
 // Finds the places where a gold stripe forks or stops.
 import shading { Vec2 }
 import ./cost { Drops, half_full }
-import ./lattice { cell_count, center_of }
+import ./lattice { cell_count, center_of, way_between }
 import ./skeleton { Skeleton }
 
 // A cell has to pass half full by this many drops to count as changed. Otherwise a thin neck of
@@ -13,7 +13,7 @@ pub type Kind = fork | loose_end
 pub data Flaw { kind: Kind, at: Vec2 }
 
 pub fn Flaw.is_near(self, place: Vec2, reach: F32) -> Bool {
-  (@at - place).length_squared() < reach * reach
+  way_between(place, @at).length_squared() < reach * reach
 }
 
 pub type Finder { is_gold: List<Bool> } where is_gold.size == cell_count

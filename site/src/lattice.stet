@@ -60,6 +60,18 @@ pub fn snapped(at: Vec2) -> Vec2 {
   vec2(round(at.x + row / 2) - row / 2, row * row_height)
 }
 
+// Moving by either of these leads back to the same cell: once across the film, or once down it.
+const once_across: Vec2 = vec2(F32(cells_in_two_rows) / 2, -row_height)
+
+const once_down: Vec2 =
+  vec2(cell_count - (row_count + 1) * once_across.x, (row_count + 1) * row_height)
+
+// The way between two nearby places, which may lead over one edge and in at the other.
+pub fn way_between(from: Vec2, to: Vec2) -> Vec2 {
+  way = to - from - once_down * round((to.y - from.y) / once_down.y)
+  way - once_across * round(way.x / once_across.x)
+}
+
 pub spec fn is_within(cell: Cell, center: Vec2, radius: F32) -> Bool {
   (center_of(cell) - center).length() <= radius
 }

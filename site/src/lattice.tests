@@ -13,6 +13,15 @@ test "a cell is its neighbor's neighbor" (cell: Cell, side: Side) {
   expect neighbor(neighbor(cell, side), (side + 3) % 6) == cell
 }
 
+test "the way to a neighbor is one step long, even over an edge" {
+  for cell in 0..cell_count {
+    for side in 0..6 {
+      way = way_between(center_of(cell), center_of(neighbor(cell, side)))
+      expect (way - direction(F32(side) * tau / 6)).length() < 0.001
+    }
+  }
+}
+
 test "every cell is found at its own center, and near it" {
   for cell in 0..cell_count {
     expect cell_at(center_of(cell)) == cell

@@ -15,7 +15,8 @@ const fade_per_step: F32 = 1.0 / 50
 const ripple_per_step: F32 = 1.0 / 80
 
 // A mark is `lost` if its flaw has gone, and `canceled` if another mark's went with it. It's
-// `hidden` if its flaw is where flaws aren't marked, and then all that it does is fade.
+// `hidden` if its flaw is where flaws aren't marked, or has slipped over the film's edge, and then
+// all that it does is fade.
 pub type State = present | lost | canceled | hidden
 
 // `at` glides toward `goal`, and `strength` fades in to 1, or out to 0.
@@ -58,10 +59,13 @@ pub fn Marks.follow(edit self, found: [Flaw], is_hidden: fn(Vec2) -> Bool) {
   hidden = found.filter(flaw => is_hidden(flaw.at))
   var flaws = found.filter(flaw => not is_hidden(flaw.at))
 
-  // Flaws that have stayed put are matched first, so that a neighbor's mark can't take them. Either
-  // a wobble or a hop may have taken a flaw into hiding.
+  // Flaws that have stayed put are matched first, so that a neighbor's mark can't take them. Any
+  // others that have stayed put are in hiding or over the edge, where a mark doesn't follow.
   @match_up(edit flaws, wobble)
-  @hide_lost(at => hidden.any(flaw => flaw.is_near(at, wobble)))
+  unmatched = hidden + flaws
+  @hide_lost(at => unmatched.any(flaw => flaw.is_near(at, wobble)))
+
+  // A hop may have taken a flaw into hiding too.
   @match_up(edit flaws, longest_hop)
   earlier = replace(edit @last_found, found)
   @hide_lost(
