@@ -469,3 +469,10 @@ test "however the window changes during a press, posts go only where the pointer
   expect posts_among(tab, line[5..=25]) == []
   expect posts_among(tab, [line[0], line[30]]).size == 2
 }
+
+test "the hint for Post doesn't run into the tools on a small phone" {
+  tab = open_tab("/")
+  tab.resize(320, 568)
+  tab.click("Post")
+  expect not tab.bounding_box(css(".hint")).overlaps(tab.bounding_box(css(".tools")))
+}
