@@ -476,3 +476,20 @@ test "the hint for Post doesn't run into the tools on a small phone" {
   tab.click("Post")
   expect not tab.bounding_box(css(".hint")).overlaps(tab.bounding_box(css(".tools")))
 }
+
+test "every part of the dock is on the screen and clear of the others, with any tool" {
+  set_time_limit(120s)
+  tab = open_tab("/")
+  for (width, height) in [(280, 650), (320, 568), (390, 844), (568, 320), (1100, 680)] {
+    tab.resize(width, height)
+    for tool in Tool.all {
+      tab.click(tool.label)
+      boxes = tab.bounding_boxes(css(".dock :is(p, button, label)"))
+      for k, box in boxes {
+        expect box.x >= 0 and box.x + box.width <= F64(width)
+        expect box.y >= 0 and box.y + box.height <= F64(height)
+        expect not boxes[..k].any(other => other.overlaps(box))
+      }
+    }
+  }
+}
