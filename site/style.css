@@ -35,10 +35,11 @@ canvas { position: fixed; inset: 0; width: 100%; height: 100%; touch-action: non
   width: fit-content;
   max-width: calc(100% - 16px);
   margin-inline: auto;
-  padding: 30px 14px 10px;
+  padding: 7px 14px 10px;
 }
 
-.hint { position: absolute; inset: 7px 0 auto; margin: 0; text-align: center; font-size: 0.75rem; color: #b9c0dc; }
+/* The hint has a row to itself, and doesn't set the dock's width, which would shift the buttons. */
+.hint { width: 0; min-width: 100%; margin: 0; text-align: center; font-size: 0.75rem; color: #b9c0dc; }
 .tools { display: flex; gap: 2px; }
 .tools button { flex-direction: column; gap: 2px; height: auto; padding: 6px 12px; font-size: 0.8rem; }
 .tools button[aria-pressed="true"] { background: #ffc233; color: #181000; }
