@@ -493,3 +493,13 @@ test "every part of the dock is on the screen and clear of the others, with any 
     }
   }
 }
+
+test "a post can be placed with the keyboard alone" {
+  set_time_limit(120s)
+  tab = open_unmarked("Post")
+
+  // From Post, this goes back past three other tools to the film.
+  for _ in 0..4 { tab.press("shift+tab") }
+  for key in ["right", "right", "up", "space", "left"] { tab.press(key) }
+  expect posts_among(tab, [(305, 183), (321, 175)]) == [(321, 175)]
+}
