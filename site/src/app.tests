@@ -1,5 +1,5 @@
 import random
-import test_tabs { BrowserTab, css, open_blank_tab, open_tab, wait }
+import test_tabs { BrowserTab, TestColor, css, open_blank_tab, open_tab, wait }
 import ./cost { Heat }
 import ./flaws { Kind }
 import ./lattice { cells_within, center_of }
@@ -502,4 +502,41 @@ test "a post can be placed with the keyboard alone" {
   for _ in 0..4 { tab.press("shift+tab") }
   for key in ["right", "right", "up", "space", "left"] { tab.press(key) }
   expect posts_among(tab, [(305, 183), (321, 175)]) == [(321, 175)]
+}
+
+fn colors_near_middle(tab: BrowserTab) -> List<TestColor> {
+  stand_back(tab)
+  List.filled_by(12, k => tab.color_at(canvas, 305.5 + F64(k) * 4, 183.5 - F64(k)))
+}
+
+test "every tool does the same for the arrows and Space as for the pointer" {
+  set_time_limit(300s)
+  tool = each(Tool.all)
+  (by_keys, by_pointer) = (open_unmarked("Post"), open_unmarked("Post"))
+
+  // This post is for Pull to find, and leaves both tools at the same place.
+  for tab in [by_keys, by_pointer] {
+    stroke(tab, [(305.0, 183.0)])
+    tab.click(tool.label)
+  }
+
+  by_keys.focus(canvas)
+  by_keys.key_down("space")
+  by_pointer.point_at(canvas, 305.0, 183.0)
+  by_pointer.pointer_down()
+  var x = 305.0, y = 183.0
+  for (key, dx, dy) in [
+    ("right", 8.0, 0.0), ("up", 0.0, -8.0), ("right", 8.0, 0.0), ("down", 0.0, 8.0),
+    ("left", -8.0, 0.0),
+  ] {
+    (x, y) = (x + dx, y + dy)
+    by_keys.press(key)
+    by_pointer.point_at(canvas, x, y)
+    wait(50ms)
+  }
+
+  by_keys.key_up("space")
+  by_pointer.pointer_up()
+  wait(200ms)
+  expect colors_near_middle(by_keys) == colors_near_middle(by_pointer)
 }
