@@ -4,6 +4,7 @@
 html, body { margin: 0; height: 100%; overflow: hidden; background: #070b1c; }
 main { color: #eef0fa; }
 canvas { position: fixed; inset: 0; width: 100%; height: 100%; touch-action: none; }
+canvas:focus-visible { outline: 3px solid #fff; outline-offset: -3px; }
 
 .panel {
   border: 1px solid #ffffff24;
@@ -40,6 +41,8 @@ canvas { position: fixed; inset: 0; width: 100%; height: 100%; touch-action: non
 
 /* The hint has a row to itself, and doesn't set the dock's width, which would shift the buttons. */
 .hint { width: 0; min-width: 100%; margin: 0; text-align: center; font-size: 0.75rem; color: #b9c0dc; }
+#keys { display: none; color: #ffd36b; }
+canvas:focus-visible ~ .dock #keys { display: block; }
 .tools { display: flex; gap: 2px; }
 .tools button { flex-direction: column; gap: 2px; height: auto; padding: 6px 12px; font-size: 0.8rem; }
 .tools button[aria-pressed="true"] { background: #ffc233; color: #181000; }

@@ -29,30 +29,68 @@ var screen: HTMLCanvasElement? = none
 var has_gpu: Bool? = none
 var tally = Tally {}
 
-// The id of the pointer that's pressing the tool on the film, if one is.
-var presser: Int? = none
+type Presser = pointer(id: Int) | keyboard
 
-// The window's size in pixels, as it was at the latest move.
+// What's pressing the tool on the film, if anything is.
+var presser: Presser? = none
+
+// Where the tool last moved to, and the window's size at that time. Both are in pixels.
+var aim: Vec2? = none
 var window_size = vec2(1, 1)
 
-// The pointer's moves since the last frame, to places on the film.
+// The tool's moves since the last frame, to places on the film.
 var moves: List<Move> = []
 
 data Move { tool: Tool, at: Vec2, is_pressed: Bool }
 
 const out_of_sight: Vec2 = vec2(-99, -99)
 
-// There's only one tool, so while one finger presses it, the others are ignored.
-fn has_tool(event: PointerEvent) -> Bool { @presser is none or @presser == event.id }
+// There's only one tool, so while one finger or key presses it, the others are ignored.
+fn has_tool(user: Presser) -> Bool { @presser is none or @presser == user }
 
 fn follow(event: PointerEvent, is_down: Bool) {
   size = vec2(F32(max(event.width, 1.0)), F32(max(event.height, 1.0)))
+  move_tool(:pointer(event.id), vec2(F32(event.x), F32(event.y)), size, is_down)
+}
 
-  // When the window changes, the film jumps under the pointer, and that isn't a stroke.
+fn press_key(event: KeyEvent) {
+  if event.alt or event.ctrl or event.meta { return }
+  if event.key == " " {
+    if not event.repeat {
+      lift_hand()
+      steer(Vec2.zero(), true)
+    }
+  } else {
+    way = way_of(event.key) else return
+    if has_tool(:keyboard) { steer(way, @presser is not none) }
+  }
+
+  event.prevent_default()
+}
+
+// How many pixels an arrow key moves the tool.
+table way_of(key: Str) -> Vec2? {
+  "ArrowLeft"  => vec2(-8, 0)
+  "ArrowRight" => vec2(8, 0)
+  "ArrowUp"    => vec2(0, -8)
+  "ArrowDown"  => vec2(0, 8)
+  else         => none
+}
+
+// The keys go on from wherever the tool was, or else from the middle, and keep it in the window.
+fn steer(way: Vec2, is_down: Bool) {
+  (width, height) = Window.size()
+  size = vec2(F32(max(width, 1)), F32(max(height, 1)))
+  to = (@aim else size / 2) + way
+  move_tool(:keyboard, vec2(to.x.clamp(0, size.x), to.y.clamp(0, size.y)), size, is_down)
+}
+
+fn move_tool(user: Presser, to: Vec2, size: Vec2, is_down: Bool) {
+  // When the window changes, the film jumps under the tool, and that isn't a stroke.
   if size != @window_size { lift_hand() }
-  @window_size = size
-  @presser = if is_down { event.id } else { none }
-  at = Lens(size.x / size.y).on_film(vec2(F32(event.x), F32(event.y)) / size)
+  (@aim, @window_size) = (to, size)
+  @presser = if is_down { user } else { none }
+  at = Lens(size.x / size.y).on_film(to / size)
   record(Move { tool: controls.tool, at, is_pressed: is_down })
 }
 
@@ -125,17 +163,22 @@ task play {
 view Page() {
   <main class="dark">
     <canvas
-      role="img"
+      role="application"
+      tabindex="0"
       aria-label="A film of gold and ink oils, settling into stripes and dots."
+      aria-describedby="keys"
       on.mount={@screen = element}
       on.pointerdown={
         lift_hand()
         follow(event, event.button == 0)
       }
-      on.pointermove={if has_tool(event) { follow(event, @presser is not none) }}
-      on.pointerup={if has_tool(event) { follow(event, false) }}
-      on.pointercancel={if has_tool(event) { lift_hand() }}
-      on.pointerleave={if has_tool(event) { lift_hand() }}
+      on.pointermove={if has_tool(:pointer(event.id)) { follow(event, @presser is not none) }}
+      on.pointerup={if has_tool(:pointer(event.id)) { follow(event, false) }}
+      on.pointercancel={if has_tool(:pointer(event.id)) { lift_hand() }}
+      on.pointerleave={if has_tool(:pointer(event.id)) { lift_hand() }}
+      on.keydown={press_key(event)}
+      on.keyup={if event.key == " " and @presser == :keyboard { steer(Vec2.zero(), false) }}
+      on.blur={if @presser == :keyboard { lift_hand() }}
     ></canvas>
     <Legend tally={@tally} is_set_to_melt={is_melting(controls.oven)}/>
     <Dock/>

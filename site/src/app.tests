@@ -504,39 +504,58 @@ test "a post can be placed with the keyboard alone" {
   expect posts_among(tab, [(305, 183), (321, 175)]) == [(321, 175)]
 }
 
-fn colors_near_middle(tab: BrowserTab) -> List<TestColor> {
+// Makes a short, crooked stroke from a post in the middle, and returns the colors along it.
+fn colors_after_stroke(tool: Tool, by_keys: Bool) -> List<TestColor> {
+  tab = open_unmarked("Post")
+  stroke(tab, [(305.0, 183.0)])
+  tab.click(tool.label)
+  if by_keys {
+    tab.focus(canvas)
+    tab.key_down("space")
+    for key in ["right", "up", "right", "down", "left"] {
+      tab.press(key)
+      wait(50ms)
+    }
+
+    tab.key_up("space")
+  } else {
+    tab.point_at(canvas, 305.0, 183.0)
+    tab.pointer_down()
+    for (x, y) in [(313, 183), (313, 175), (321, 175), (321, 183), (313, 183)] {
+      tab.point_at(canvas, F64(x), F64(y))
+      wait(50ms)
+    }
+
+    tab.pointer_up()
+  }
+
+  // The keys leave the tool in sight, so the pointer takes it away.
+  wait(200ms)
+  tab.hover(canvas)
   stand_back(tab)
-  List.filled_by(12, k => tab.color_at(canvas, 305.5 + F64(k) * 4, 183.5 - F64(k)))
+  colors = List.filled_by(12, k => tab.color_at(canvas, 305.5 + F64(k) * 4, 183.5 - F64(k)))
+  tab.close()
+  colors
 }
 
 test "every tool does the same for the arrows and Space as for the pointer" {
   set_time_limit(300s)
   tool = each(Tool.all)
-  (by_keys, by_pointer) = (open_unmarked("Post"), open_unmarked("Post"))
+  expect colors_after_stroke(tool, true) == colors_after_stroke(tool, false)
+}
 
-  // This post is for Pull to find, and leaves both tools at the same place.
-  for tab in [by_keys, by_pointer] {
-    stroke(tab, [(305.0, 183.0)])
-    tab.click(tool.label)
-  }
+test "Space is let go when the focus leaves the film, and the mouse can't drag it meanwhile" {
+  set_time_limit(120s)
+  tab = open_unmarked("Post")
+  tab.focus(canvas)
+  tab.key_down("space")
+  tab.point_at(canvas, 400.0, 183.0)
+  wait(50ms)
+  tab.focus("Pull")
+  tab.key_up("space")
 
-  by_keys.focus(canvas)
-  by_keys.key_down("space")
-  by_pointer.point_at(canvas, 305.0, 183.0)
-  by_pointer.pointer_down()
-  var x = 305.0, y = 183.0
-  for (key, dx, dy) in [
-    ("right", 8.0, 0.0), ("up", 0.0, -8.0), ("right", 8.0, 0.0), ("down", 0.0, 8.0),
-    ("left", -8.0, 0.0),
-  ] {
-    (x, y) = (x + dx, y + dy)
-    by_keys.press(key)
-    by_pointer.point_at(canvas, x, y)
-    wait(50ms)
-  }
-
-  by_keys.key_up("space")
-  by_pointer.pointer_up()
-  wait(200ms)
-  expect colors_near_middle(by_keys) == colors_near_middle(by_pointer)
+  // If Space still had the tool, it would now pull its own post out.
+  tab.click("Pull")
+  wait(50ms)
+  expect posts_among(tab, [(305, 183)]).size == 1 and posts_in_row(tab, 360, 400, 183) == []
 }

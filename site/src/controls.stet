@@ -23,7 +23,10 @@ fn describe(heat: Heat) -> Str {
 
 pub view Dock() {
   <div class="panel dock">
-    <p class="hint">{@tool.hint}</p>
+    <p class="hint">
+      {@tool.hint}
+      <span id="keys">"The arrow keys move the tool, and Space holds it down."</span>
+    </p>
     <div class="tools" role="group" aria-label="Tools">
       for choice in Tool.all {
         <button class="ghost" aria-pressed={choice == @tool} on.click={@tool = choice}>
