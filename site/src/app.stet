@@ -115,7 +115,7 @@ fn use_tool(edit hand: Hand, edit world: World) {
 }
 
 fn step_at_set_heat(edit world: World) {
-  claim world.plate.oven == controls.oven
+  claim World.step.calls.size == 1 and world.plate.oven == controls.oven
 
   world.step(controls.oven)
 }
@@ -139,6 +139,9 @@ fn first_seed() -> u32 {
 }
 
 task play {
+  // There's only ever one world, so nothing that a person has made in it is thrown away.
+  claim World.new.calls.size <= 1
+
   var world = World(first_seed()), hand = Hand(:comb, out_of_sight)
   var last_frame = await Window.next_frame(), unspent = step_ms / 4.0
   loop {

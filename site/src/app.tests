@@ -559,3 +559,12 @@ test "Space is let go when the focus leaves the film, and the mouse can't drag i
   wait(50ms)
   expect posts_among(tab, [(305, 183)]).size == 1 and posts_in_row(tab, 360, 400, 183) == []
 }
+
+test "posts are still there after the GPU has been away" {
+  set_time_limit(120s)
+  tab = open_unmarked("Post")
+  stroke(tab, [(300.0, 160.0)])
+  tab.lose_gpu(missing_for: 1s)
+  wait(3s)
+  expect posts_among(tab, [(300, 160), (340, 160)]) == [(300, 160)]
+}

@@ -127,6 +127,10 @@ pub inline fn Film.try_swap(edit self, plate: Plate, border: Border, trade: Trad
   claim @differs_only_at(border, old self)
   claim if is_cold { @local_cost(plate, border) <= old @local_cost(plate, border) }
 
+  // Nor does it rise by more than the warmer of the two cells allows.
+  spec hottest = Int(max(plate.heat(owner(border)), plate.heat(partner(border))))
+  claim @local_cost(plate, border) - old @local_cost(plate, border) <= hottest * hottest * 64 * luck
+
   // The trade is made whole or not at all, and one that's possible and isn't uphill is always made.
   claim @has_traded(border, trade, old self) or identical(self, old self)
   claim if old @can_swap(border, trade) and old @is_no_dearer(plate, border, trade) {

@@ -36,6 +36,8 @@ pub inline fn Plate.lure(self, cell: Cell) -> Lure { @lures[cell] }
 
 pub spec fn Plate.with_oven(self, oven: Heat) -> Plate { Plate { ..self, oven } }
 
+pub spec fn Plate.has_coats_of(self, earlier: Plate) -> Bool { @coats == earlier.coats }
+
 pub spec fn Plate.has_no_warmth(self) -> Bool {
   every warmth in @warmth { warmth == 0 }
 }

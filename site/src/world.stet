@@ -41,7 +41,7 @@ pub fn World.new(seed: u32) -> World {
 // Moves the world on by a sixtieth of a second.
 pub fn World.step(edit self, oven: Heat) {
   claim @film.total_gold() == old @film.total_gold() and @film.total_ink() == old @film.total_ink()
-  claim @film.has_posts_of(old @film)
+  claim @film.has_posts_of(old @film) and @plate.has_coats_of(old @plate)
   claim @film.has_mixtures_of(old @film)
   claim if oven >= melting_heat { @marks.canceled_pairs == old @marks.canceled_pairs }
 
@@ -107,6 +107,7 @@ pub spec fn World.differs_only_by(self, tool: Tool, earlier: World) -> Bool {
   identical(@marks, earlier.marks)
     and @film.ties == earlier.film.ties
     and @plate.oven == earlier.plate.oven
+    and (@plate.has_coats_of(earlier.plate) or tool is :post | :pull)
     and every cell in 0..cell_count {
       (was_post, is_post) = (earlier.film.is_post[cell], @film.is_post[cell])
       added_warmth = Int(@plate.warmth[cell]) - earlier.plate.warmth[cell]
