@@ -209,3 +209,22 @@ test "flaws are hidden and found again in the very step that the heat crosses me
     expect flaw_count(world) == 0
   }
 }
+
+// Any change in any cell's gold would change this.
+fn checksum(world: World) -> Int {
+  var sum = 0
+  for gold in world.film.gold { sum = (sum * 31 + gold) % 1_000_000_007 }
+  sum
+}
+
+test "the same seed, heat and strokes always move the oils in the same way" {
+  set_time_limit(120s)
+  var world = opened_for(2)
+  for k, tool in [Tool.comb, :warm, :paint, :post] {
+    for x in 0..30 { world.touch(Dab { tool, at: vec2(F32(x), F32(k) * 55) }) }
+  }
+
+  world.touch(Dab { tool: :pull, at: vec2(0, 165) })
+  for oven in [48, 160, 0] { run_for(edit world, 1, oven: Heat(oven)) }
+  expect checksum(world) == 316_598_390
+}
