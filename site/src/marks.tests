@@ -156,3 +156,57 @@ test "flaws that stay put or hop into hiding never cancel, wherever they are on 
     }
   }
 }
+
+fn pair_at(fork_place: Vec2, end_place: Vec2) -> List<Flaw> {
+  [Flaw { kind: :fork, at: fork_place }, Flaw { kind: :loose_end, at: end_place }]
+}
+
+const by_left_edge = pair_at(vec2(2, 50), vec2(2, 57))
+const over_left_edge = pair_at(vec2(302.5, 49), vec2(302.5, 56))
+
+// The marks of these flaws, once they've had time to show fully.
+fn shown(flaws: [Flaw]) -> Marks {
+  var marks = Marks()
+  marks.follow(flaws, _ => false)
+  for _ in 0..60 { marks.step() }
+  marks
+}
+
+test "marks follow two flaws that hop over the left edge, and don't cross the film" {
+  var marks = shown(by_left_edge)
+  marks.follow(over_left_edge, _ => false)
+  for _ in 0..180 {
+    expect marks.canceled_pairs == 0 and marks.ripples.is_empty() and marks.all.size == 2
+    expect marks.all.all(mark => -0.5 < mark.at.x < 10 or 296.5 < mark.at.x < 306.5)
+    marks.step()
+  }
+
+  expect marks.all.map(mark => Flaw { kind: mark.kind, at: mark.at }) == over_left_edge
+}
+
+test "the marks of two flaws that hop over an edge into hiding fade where they were" {
+  var marks = shown(by_left_edge)
+  marks.follow(over_left_edge, is_past_200)
+  for _ in 0..40 { marks.step() }
+  expect marks.all.map(mark => Flaw { kind: mark.kind, at: mark.at }) == by_left_edge
+  for _ in 0..20 { marks.step() }
+  expect marks.all.is_empty() and marks.canceled_pairs == 0 and marks.ripples.is_empty()
+}
+
+test "a pair that meets across an edge counts once, and flashes halfway by the short way" {
+  (one, other, halfway) = each(
+    (vec2(2, 50), vec2(302.5, 49), vec2(305.5, 49.07)),
+    (vec2(150, 2), vec2(95, 182), vec2(95, 184.66)),
+  )
+  var marks = shown(each(pair_at(one, other), pair_at(other, one)))
+  marks.follow([], _ => false)
+  expect marks.canceled_pairs == 1 and marks.ripples.size == 1
+  expect (marks.ripples[0].at - halfway).length() < 0.01
+}
+
+test "flaws that face each other from the top and bottom edges are 55 cells apart, and only fade" {
+  var marks = shown(pair_at(vec2(150, 2), vec2(150, 182)))
+  marks.follow([], _ => false)
+  for _ in 0..60 { marks.step() }
+  expect marks.all.is_empty() and marks.canceled_pairs == 0 and marks.ripples.is_empty()
+}
