@@ -1,5 +1,5 @@
 import shading { vec2 }
-import ./lattice { Cell, Side, cell_at, center_of, neighbor }
+import ./lattice { Cell, Side, cell_at, cells_within, center_of, neighbor, way_between }
 
 fn fork(x: F32) -> Flaw { Flaw { kind: :fork, at: vec2(x, 50) } }
 
@@ -209,4 +209,69 @@ test "flaws that face each other from the top and bottom edges are 55 cells apar
   marks.follow([], _ => false)
   for _ in 0..60 { marks.step() }
   expect marks.all.is_empty() and marks.canceled_pairs == 0 and marks.ripples.is_empty()
+}
+
+// Steps along sides 0 and 1. Two spots may be a wobble, a hop or a pair apart, or more. But none is
+// at just such a reach, or as near as another, since rounding would then decide.
+const spots = [(0, 0), (-1, 0), (8, -3), (-9, 4), (-6, -5), (6, -7), (-2, -1)]
+
+type Spot = Int where 0 <= it < spots.size
+data Survey { found: List<(Kind, Spot)>, hidden: List<Spot>, is_brief: Bool }
+type Surveys = List<Survey> where it.size <= 8
+
+fn place_of(spot: Spot, origin: Cell) -> Vec2 {
+  (right, down) = spots[spot]
+  cell = walk(origin, if right < 0 { 3 } else { 0 }, right.abs())
+  center_of(walk(cell, if down < 0 { 4 } else { 1 }, down.abs()))
+}
+
+// The marks after every fourth step, when these surveys are made around a cell.
+fn history(surveys: Surveys, origin: Cell) -> List<Marks> {
+  var marks = Marks(), seen = List<Marks>()
+  for survey in surveys {
+    marks.follow(
+      survey.found.map(((kind, spot)) => Flaw { kind, at: place_of(spot, origin) }),
+      at => survey.hidden.any(spot => place_of(spot, origin) == at),
+    )
+    for step in 0..(if survey.is_brief { 12 } else { 40 }) {
+      marks.step()
+      if step % 4 == 0 { seen.push(marks) }
+    }
+  }
+
+  seen
+}
+
+// Whether a place is on the film, and is this far from a cell by the short way.
+fn lies(at: Vec2, way: Vec2, origin: Cell) -> Bool {
+  not cells_within(at, 0.8).is_empty()
+    and (way_between(center_of(origin), at) - way).length() < 0.02
+}
+
+test "marks and flashes do just the same at every edge and corner as in the middle" (
+  surveys: Surveys,
+) {
+  set_time_limit(120s)
+  middle = cell_at(vec2(150, 90))
+  expected = history(surveys, middle)
+
+  // The top corners meet the bottom edge at 251, and the bottom ones meet the top edge at 55.
+  for x in [0.0, 55.0, 150.0, 251.0, 305.5] {
+    for y in [0.0, 90.0, 183.6] {
+      origin = cell_at(vec2(F32(x), F32(y)))
+      for k, marks in history(surveys, origin) {
+        model = expected[k]
+        expect marks.canceled_pairs == model.canceled_pairs
+        expect marks.ripples.size == model.ripples.size and marks.all.size == model.all.size
+        for n, ripple in model.ripples {
+          expect lies(marks.ripples[n].at, ripple.at - center_of(middle), origin)
+        }
+
+        for n, mark in model.all {
+          expect Mark { ..marks.all[n], at: mark.at, goal: mark.goal } == mark
+          expect lies(marks.all[n].at, mark.at - center_of(middle), origin)
+        }
+      }
+    }
+  }
 }
