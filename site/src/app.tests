@@ -176,10 +176,10 @@ test "a melting film is too hot to count, and its flaws aren't canceled" {
   set_time_limit(600s)
   tab = open_large_film()
   wait(30s)
-  expect card(tab) == ["39 forks", "33 loose ends", "193 pairs canceled"]
+  expect card(tab) == ["39 forks", "33 loose ends", "199 pairs canceled"]
   tab.type("Heat", "112")
   wait(1s)
-  expect card(tab) == ["Too hot to count", "193 pairs canceled"]
+  expect card(tab) == ["Too hot to count", "199 pairs canceled"]
 
   // The film mustn't be called perfect even for a moment.
   tab.type("Heat", "48")

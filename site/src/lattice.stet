@@ -44,8 +44,11 @@ pub fn border_on(cell: Cell, side: Side) -> Border {
   if side < 3 { side * cell_count + cell } else { (side - 3) * cell_count + neighbor(cell, side) }
 }
 
-pub fn center_of(cell: Cell) -> Vec2 {
-  vec2(F32(cell * 2 % cells_in_two_rows) / 2, F32(cell * 2 / cells_in_two_rows) * row_height)
+pub fn center_of(cell: Cell) -> Vec2 { on_thread(cell * 2) }
+
+// The place that's this many half cells along the thread.
+fn on_thread(halves: Size) -> Vec2 {
+  vec2(F32(halves % cells_in_two_rows) / 2, F32(halves / cells_in_two_rows) * row_height)
 }
 
 // The nearest cell in the nearest row. Outside the rectangle, the film repeats.
@@ -70,6 +73,13 @@ const once_down: Vec2 =
 pub fn way_between(from: Vec2, to: Vec2) -> Vec2 {
   way = to - from - once_down * round((to.y - from.y) / once_down.y)
   way - once_across * round(way.x / once_across.x)
+}
+
+// A place that's over an edge comes in at the other, and one that's on the film stays as it is.
+pub fn wrapped(at: Vec2) -> Vec2 {
+  (halves, row) = (round(at.x * 2), round(at.y / row_height))
+  along_thread = (row * cells_in_two_rows + halves).to_int_clamped().floor_mod(cell_count * 2)
+  at + (on_thread(along_thread) - vec2(halves / 2, row * row_height))
 }
 
 pub spec fn is_within(cell: Cell, center: Vec2, radius: F32) -> Bool {

@@ -22,6 +22,16 @@ test "the way to a neighbor is one step long, even over an edge" {
   }
 }
 
+test "a step from any cell leads to its neighbor, once it's brought back onto the film" {
+  for cell in 0..cell_count {
+    expect wrapped(center_of(cell) + vec2(-0.2, 0.4)) == center_of(cell) + vec2(-0.2, 0.4)
+    for side in 0..6 {
+      at = wrapped(center_of(cell) + direction(F32(side) * tau / 6))
+      expect (at - center_of(neighbor(cell, side))).length() < 0.001
+    }
+  }
+}
+
 test "every cell is found at its own center, and near it" {
   for cell in 0..cell_count {
     expect cell_at(center_of(cell)) == cell

@@ -1,8 +1,10 @@
 // The marks that follow flaws from one survey to the next. When two flaws vanish together, their
-// marks slide into each other and leave a ripple.
+// marks slide into each other and leave a ripple. The film's edges are joined, so every distance
+// here is by the short way.
 import shading { Vec2, saturate }
 import ./cost { stripe_spacing }
 import ./flaws { Flaw, Kind }
+import ./lattice { way_between, wrapped }
 
 // A flaw that has moved less than this has stayed put.
 const wobble: F32 = 2
@@ -11,12 +13,14 @@ const wobble: F32 = 2
 const longest_hop: F32 = stripe_spacing * 1.2
 const widest_pair: F32 = stripe_spacing * 2
 
+// A mark this near its goal is put on it. Otherwise it might stay just outside the window for good.
+const last_gap: F32 = 0.01
+
 const fade_per_step: F32 = 1.0 / 50
 const ripple_per_step: F32 = 1.0 / 80
 
 // A mark is `lost` if its flaw has gone, and `canceled` if another mark's went with it. It's
-// `hidden` if its flaw is where flaws aren't marked, or has slipped over the film's edge, and then
-// all that it does is fade.
+// `hidden` if its flaw is where flaws aren't marked, and then all that it does is fade.
 pub type State = present | lost | canceled | hidden
 
 // `at` glides toward `goal`, and `strength` fades in to 1, or out to 0.
@@ -59,13 +63,10 @@ pub fn Marks.follow(edit self, found: [Flaw], is_hidden: fn(Vec2) -> Bool) {
   hidden = found.filter(flaw => is_hidden(flaw.at))
   var flaws = found.filter(flaw => not is_hidden(flaw.at))
 
-  // Flaws that have stayed put are matched first, so that a neighbor's mark can't take them. Any
-  // others that have stayed put are in hiding or over the edge, where a mark doesn't follow.
+  // Flaws that have stayed put are matched first, so that a neighbor's mark can't take them. Either
+  // a wobble or a hop may have taken a flaw into hiding.
   @match_up(edit flaws, wobble)
-  unmatched = hidden + flaws
-  @hide_lost(at => unmatched.any(flaw => flaw.is_near(at, wobble)))
-
-  // A hop may have taken a flaw into hiding too.
+  @hide_lost(at => hidden.any(flaw => flaw.is_near(at, wobble)))
   @match_up(edit flaws, longest_hop)
   earlier = replace(edit @last_found, found)
   @hide_lost(
@@ -137,7 +138,7 @@ fn Marks.try_to_cancel(edit self, first: Size) {
     if k != first and @all[k].can_cancel() { @all[k].goal } else { none }
   }) else return
 
-  middle = @all[first].goal.mix(@all[second].goal, 0.5)
+  middle = wrapped(@all[first].goal + way_between(@all[first].goal, @all[second].goal) / 2)
   for index in [first, second] { (@all[index].goal, @all[index].state) = (middle, :canceled) }
   @ripples.push(Ripple { at: middle })
   @canceled_pairs += 1
@@ -153,7 +154,7 @@ fn nearest(count: Size, from: Vec2, reach: F32, place: fn(Size) -> Vec2?) -> Siz
   var best: Size? = none, best_square = reach * reach
   for index in 0..count {
     at = place(index) else continue
-    square = (at - from).length_squared()
+    square = way_between(from, at).length_squared()
     if square < best_square { (best, best_square) = (index, square) }
   }
 
@@ -171,7 +172,7 @@ pub fn Marks.step(edit self) {
 
   for edit mark in @all {
     if mark.state != :hidden {
-      mark.at = mark.at.mix(mark.goal, if mark.state == :canceled { 0.12 } else { 0.05 })
+      mark.at = glide(mark.at, mark.goal, if mark.state == :canceled { 0.12 } else { 0.05 })
     }
 
     fade = if mark.state == :present { fade_per_step } else { -fade_per_step }
@@ -181,4 +182,9 @@ pub fn Marks.step(edit self) {
   for edit ripple in @ripples { ripple.progress += ripple_per_step }
   @all.retain(mark => mark.strength > 0)
   @ripples.retain(ripple => ripple.progress < 1)
+}
+
+fn glide(from: Vec2, goal: Vec2, share: F32) -> Vec2 {
+  way = way_between(from, goal)
+  if way.length() < last_gap { goal } else { wrapped(from + way * share) }
 }
