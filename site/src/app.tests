@@ -568,3 +568,23 @@ test "posts are still there after the GPU has been away" {
   wait(3s)
   expect posts_among(tab, [(300, 160), (340, 160)]) == [(300, 160)]
 }
+
+// A step can't lose a release, so the button is still down here, and the page isn't told.
+fn open_menu(tab: BrowserTab) { tab.fire_event(canvas, "contextmenu") }
+
+test "a pointer lays no fence after the browser's menu has opened" {
+  set_time_limit(120s)
+  tab = open_unmarked("Post")
+  tab.point_at(canvas, 300.0, 150.0)
+  tab.pointer_down()
+  open_menu(tab)
+  tab.point_at(canvas, 500.0, 150.0)
+  wait(50ms)
+  tab.pointer_up()
+  expect posts_in_row(tab, 308, 500, 150) == []
+  expect posts_among(tab, [(300, 150), (500, 150)]) == [(300, 150)]
+
+  stroke(tab, [(500.0, 150.0)])
+  expect posts_in_row(tab, 308, 492, 150) == []
+  expect posts_among(tab, [(300, 150), (500, 150)]).size == 2
+}
