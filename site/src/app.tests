@@ -588,3 +588,87 @@ test "a pointer lays no fence after the browser's menu has opened" {
   expect posts_in_row(tab, 308, 492, 150) == []
   expect posts_among(tab, [(300, 150), (500, 150)]).size == 2
 }
+
+type Holder = mouse | finger | space
+
+// Holds the tool down, 265 pixels from the left.
+fn hold(tab: BrowserTab, holder: Holder, y: F64) {
+  tab.point_at(canvas, 265.0, y)
+  match holder {
+    :mouse => tab.pointer_down()
+    :finger => tab.finger_down(canvas, 265.0, y)
+    :space => {
+      tab.focus(canvas)
+      tab.key_down("space")
+    }
+  }
+}
+
+// Moves it 40 pixels to the right, which takes it to `x`.
+fn slide(tab: BrowserTab, holder: Holder, x: F64, y: F64) {
+  match holder {
+    :mouse => tab.point_at(canvas, x, y)
+    :finger => tab.finger_move(canvas, x, y)
+    :space => for _ in 0..5 {
+      tab.key_repeat("space")
+      tab.press("right")
+    }
+  }
+}
+
+fn let_go(tab: BrowserTab, holder: Holder) {
+  match holder {
+    :mouse => tab.pointer_up()
+    :finger => tab.finger_up()
+    :space => tab.key_up("space")
+  }
+}
+
+// Makes a stroke with each tool, on a row of its own, and returns the colors along those rows.
+fn colors_after_strokes(holder: Holder, ends_by_menu: Bool) -> List<TestColor> {
+  tab = open_unmarked("Post")
+
+  // Every wait is now a whole number of frames, so each tab takes its steps at the same times.
+  tab.set_frame_rate(20)
+  rows = [40.0, 100.0, 160.0, 210.0, 250.0]
+
+  // This gives Pull something to pull.
+  stroke(tab, [(265.0, 250.0), (345.0, 250.0)])
+  for k, tool in Tool.all {
+    tab.click(tool.label)
+    hold(tab, holder, rows[k])
+    wait(50ms)
+    slide(tab, holder, 305.0, rows[k])
+    if ends_by_menu {
+      open_menu(tab)
+      slide(tab, holder, 345.0, rows[k])
+    } else {
+      let_go(tab, holder)
+    }
+
+    wait(100ms)
+    if ends_by_menu { let_go(tab, holder) }
+  }
+
+  tab.hover(canvas)
+  stand_back(tab)
+  colors = List.filled_by(50, k => tab.color_at(canvas, 260.5 + F64(k / 5) * 9, rows[k % 5] + 0.5))
+  tab.close()
+  colors
+}
+
+test "the browser's menu ends a stroke just as letting go does, whatever holds whichever tool" {
+  set_time_limit(300s)
+  holder = each(Holder.all)
+  expect colors_after_strokes(holder, true) == colors_after_strokes(holder, false)
+}
+
+test "a menu that opens where a drag has strayed onto the dock lets the tool go too" {
+  set_time_limit(120s)
+  tab = open_unmarked("Post")
+  hold(tab, :mouse, 150.0)
+  tab.fire_event(css(".dock"), "contextmenu")
+  slide(tab, :mouse, 305.0, 150.0)
+  let_go(tab, :mouse)
+  expect posts_in_row(tab, 273, 305, 150) == [] and posts_among(tab, [(265, 150)]).size == 1
+}
