@@ -164,7 +164,8 @@ task play {
 }
 
 view Page() {
-  <main class="dark">
+  // The browser's menu may swallow a release, so the tool is let go as it opens.
+  <main class="dark" on.contextmenu={lift_hand()}>
     <canvas
       role="application"
       tabindex="0"
