@@ -58,10 +58,14 @@ test "a browser with no GPU is told so" {
   expect open_tab("/").is_visible("This page needs a browser with WebGPU.")
 }
 
+// The steps that the page takes in a `run_for` of 1, 2 or 3 seconds. Its first frame only starts
+// the clock, and a test's frames aren't quite a step apart.
+const steps_in = [69, 129, 188]
+
 // The same world as the page's, after as many steps as `run_for` gives it.
 fn twin_after(seconds: u8, oven: Heat = gentle_heat) -> World {
   var twin = World(1)
-  for _ in 0..Int(seconds) * 60 + 10 { twin.step(oven) }
+  for _ in 0..steps_in[seconds - 1] { twin.step(oven) }
   twin
 }
 
@@ -356,7 +360,7 @@ test "the marks can be turned off and on again, and are counted all the while" {
   tab = open_film()
   tab.set_gpu_drawing(false)
   var twin = World(1)
-  for (time, steps, is_shown) in [(3s, 190, false), (0s, 10, true)] {
+  for (time, steps, is_shown) in [(3s, steps_in[2], false), (0s, 10, true)] {
     tab.click("Marks")
     expect tab.is_checked("Marks") == is_shown
     run_for(tab, time)
