@@ -53,6 +53,11 @@ fn follow(event: PointerEvent, is_down: Bool) {
   move_tool(:pointer(event.id), vec2(F32(event.x), F32(event.y)), size, is_down)
 }
 
+// Whether the main button is down. The page may never have heard it let go.
+fn is_held(event: PointerEvent) -> Bool {
+  browser.event_of(event.handle)?.as<browser.MouseEvent>() is some(mouse) and mouse.buttons % 2 == 1
+}
+
 fn press_key(event: KeyEvent) {
   if event.alt or event.ctrl or event.meta { return }
   if event.key == " " {
@@ -176,7 +181,9 @@ view Page() {
         lift_hand()
         follow(event, event.button == 0)
       }
-      on.pointermove={if has_tool(:pointer(event.id)) { follow(event, @presser is not none) }}
+      on.pointermove={
+        if has_tool(:pointer(event.id)) { follow(event, @presser is not none and is_held(event)) }
+      }
       on.pointerup={if has_tool(:pointer(event.id)) { follow(event, false) }}
       on.pointercancel={if has_tool(:pointer(event.id)) { lift_hand() }}
       on.pointerleave={if has_tool(:pointer(event.id)) { lift_hand() }}
