@@ -676,3 +676,24 @@ test "a menu that opens where a drag has strayed onto the dock lets the tool go 
   let_go(tab, :mouse)
   expect posts_in_row(tab, 273, 305, 150) == [] and posts_among(tab, [(265, 150)]).size == 1
 }
+
+test "with no GPU, the card has no line for forks or loose ends" {
+  tab = open_tab("/")
+  expect tab.is_visible("Oils Tied Together") and card(tab) == ["0 pairs canceled"]
+  tab.type("Heat", "112")
+  expect card(tab) == ["Too hot to count", "0 pairs canceled"]
+  tab.type("Heat", "48")
+  expect card(tab) == ["0 pairs canceled"]
+}
+
+test "the card doesn't call the film perfect as the page opens" {
+  set_time_limit(120s)
+  tab = open_large_film()
+  expect card(tab) == ["0 pairs canceled"]
+  for _ in 0..12 {
+    wait(5ms)
+    expect card(tab) == ["0 pairs canceled"] or counts_forks(tab)
+  }
+
+  expect counts_forks(tab)
+}
