@@ -1,5 +1,5 @@
 import random
-import test_tabs { BrowserTab, TestColor, css, open_blank_tab, open_tab, wait }
+import test_tabs { BrowserTab, TestColor, becomes_true, css, open_blank_tab, open_tab, wait }
 import ./cost { Heat }
 import ./flaws { Kind }
 import ./lattice { cells_within, center_of }
@@ -244,7 +244,7 @@ test "the card goes on counting under the lamp" {
   }
 }
 
-test "the card counts flaws at just those heats that the slider doesn't call melting" {
+test "the card is too hot to count at just those heats that the slider calls melting" {
   tab = open_tab("/")
   for heat in 0..=160 {
     tab.type("Heat", "{heat}")
@@ -253,7 +253,7 @@ test "the card counts flaws at just those heats that the slider doesn't call mel
     if heat >= 112 {
       expect card(tab) == ["Too hot to count", "0 pairs canceled"]
     } else {
-      expect card(tab) == ["0 forks", "0 loose ends", "0 pairs canceled"]
+      expect card(tab) == ["0 pairs canceled"]
     }
   }
 }
@@ -696,4 +696,27 @@ test "the card doesn't call the film perfect as the page opens" {
   }
 
   expect counts_forks(tab)
+}
+
+test "the card gives no counts until the film is first stepped, and keeps them if the GPU goes" {
+  set_time_limit(120s)
+
+  // The GPU goes before the first frame, and the slider moves while it's away.
+  tab = open_large_film()
+  tab.lose_gpu(missing_for: 1s)
+  var rng = random.new(each(1, 2))
+  for _ in 0..20 {
+    heat = some_heats[rng.below(some_heats.size)]
+    tab.type("Heat", "{heat}")
+    wait(some_waits[rng.below(some_waits.size)])
+    expect card(tab).filter(line => line != "Too hot to count") == ["0 pairs canceled"]
+    expect card(tab).has("Too hot to count") == (heat >= 112)
+  }
+
+  tab.type("Heat", "48")
+  expect becomes_true(3s, () => card(tab) != ["0 pairs canceled"]) and counts_forks(tab)
+  counts = card(tab)
+  tab.lose_gpu()
+  wait(3s)
+  expect card(tab) == counts
 }
