@@ -27,7 +27,7 @@ const step_ms = 1000.0 / 60.0
 
 var screen: HTMLCanvasElement? = none
 var has_gpu: Bool? = none
-var tally = Tally {}
+var tally: Tally? = none
 
 type Presser = pointer(id: Int) | keyboard
 

@@ -1,26 +1,27 @@
 // The card that names the page, and counts the marks.
 import ./tally { Tally }
 
-// The tally is from the film's last step, so the slider may have moved since, either way.
-pub view Legend(tally: Tally, is_set_to_melt: Bool) {
+// The tally is from the film's last step, if it has taken one. So the slider may have moved since,
+// either way.
+pub view Legend(tally: Tally?, is_set_to_melt: Bool) {
   <header class="panel legend">
     <h1>"Oils Tied Together"</h1>
     <ul>
-      if is_set_to_melt or tally.was_melting {
+      if is_set_to_melt or tally?.was_melting == true {
         <li>"Too hot to count"</li>
-      } else {
+      } else if tally is some(counted) {
         <li class="forks">
           <Symbol><path d="M12 12v6M12 12l-4.5-4M12 12l4.5-4"/></Symbol>
-          {tally.forks.with_noun("fork", "forks")}
+          {counted.forks.with_noun("fork", "forks")}
         </li>
         <li class="loose-ends">
           <Symbol><circle cx="12" cy="12" r="3" fill="currentColor"/></Symbol>
-          {tally.loose_ends.with_noun("loose end", "loose ends")}
+          {counted.loose_ends.with_noun("loose end", "loose ends")}
         </li>
       }
       <li class="canceled">
         <Symbol><circle cx="12" cy="12" r="5"/></Symbol>
-        {tally.canceled_pairs.with_noun("pair canceled", "pairs canceled")}
+        {(tally?.canceled_pairs else 0).with_noun("pair canceled", "pairs canceled")}
       </li>
     </ul>
   </header>

@@ -5,11 +5,11 @@ import ./marks { Marks }
 import ./world { World, is_melting }
 
 // If the film `was_melting`, all of its flaws were hidden, so their counts mean nothing.
-pub data Tally {
-  forks: Int = 0,
-  loose_ends: Int = 0,
-  canceled_pairs: Int = 0,
-  was_melting: Bool = false,
+pub type Tally {
+  pub readonly forks: Int,
+  pub readonly loose_ends: Int,
+  pub readonly canceled_pairs: Int,
+  pub readonly was_melting: Bool,
 }
 
 pub fn Tally.of(world: World, lens: Lens) -> Tally {
