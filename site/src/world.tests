@@ -228,3 +228,25 @@ test "the same seed, heat and strokes always move the oils in the same way" {
   for oven in [48, 160, 0] { run_for(edit world, 1, oven: Heat(oven)) }
   expect checksum(world) == 316_598_390
 }
+
+// A film that was painted all over, melted for four seconds, and has had five to cool.
+fn recast(share: Percent) -> World {
+  var world = World(7)
+  world.paint(cells_within(middle, 400), share)
+  run_for(edit world, 4, oven: 160)
+  run_for(edit world, 5)
+  world
+}
+
+// The percentage of the cells around the middle that are clearly the scarcer oil's.
+fn scarcer_cover(world: World, share: Percent) -> Int {
+  cells = cells_within(middle, 60)
+  sign = if share < 50 { 1 } else { -1 }
+  100 * cells.count(cell => sign * (Int(world.film.gold[cell]) - half_full) > 40) / cells.size
+}
+
+test "a film that's painted all over with either end of the slider has dots after it's melted" {
+  set_time_limit(120s)
+  share = Percent(each(least_gold, most_gold))
+  expect scarcer_cover(recast(share), share) >= 15
+}
