@@ -250,3 +250,15 @@ test "a film that's painted all over with either end of the slider has dots afte
   share = Percent(each(least_gold, most_gold))
   expect scarcer_cover(recast(share), share) >= 15
 }
+
+test "every share that can be painted finds a pattern with nothing to grow from" {
+  set_time_limit(300s)
+  share = Percent(each(least_gold..=most_gold))
+
+  // This film has never had a pattern, and each share gets a seed of its own.
+  var world = World { ..blank(), sweeper: Sweeper(u32(share)) }
+  world.paint(cells_within(middle, 400), share)
+  run_for(edit world, 1, oven: 160)
+  run_for(edit world, 5)
+  expect scarcer_cover(world, share) >= 15
+}
