@@ -141,7 +141,7 @@ test "each tool shows where it's used" {
   tab.click("Marks")
   press_with(tab, "Post", 100.0)
   tab.click("Paint")
-  tab.type("Share of gold", "38")
+  tab.type("Share of gold", "39")
   press_with(tab, "Paint", 220.0)
   wait(2s)
   press_with(tab, "Warm", 380.0)
@@ -285,7 +285,7 @@ test "both ends of the paint slider make dots" {
   run_for(tab, 10s)
   expect_dots(tab, 220, :gold, :ink)
   expect_dots(tab, 440, :ink, :gold)
-  expect ends == ["38", "62"]
+  expect ends == ["39", "61"]
 }
 
 // A film with no marks or flashes on it, so that only posts and the tool look white.

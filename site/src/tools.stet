@@ -10,9 +10,9 @@ pub table Tool | label: Str | radius: F32 | hint: Str {
   pull         | "Pull"     | 9           | "Rub over posts to pull them out."
 }
 
-// Paint that's any more uneven than this can leave a blank patch at the opening heat.
-pub const least_gold = 38
-pub const most_gold = 62
+// Paint that's any more uneven than this can leave a blank film at the opening heat.
+pub const least_gold = 39
+pub const most_gold = 61
 
 // The share of paint that's gold.
 pub type Percent = Int where least_gold <= it <= most_gold
