@@ -154,6 +154,9 @@ fn nearest(count: Size, from: Vec2, reach: F32, place: fn(Size) -> Vec2?) -> Siz
   var best: Size? = none, best_square = reach * reach
   for index in 0..count {
     at = place(index) else continue
+
+    // Most places are too many rows away, either way round. A side edge only shifts them by one.
+    if reach + 1 < (at.y - from.y).abs() < lattice.size.y - reach { continue }
     square = way_between(from, at).length_squared()
     if square < best_square { (best, best_square) = (index, square) }
   }

@@ -219,8 +219,9 @@ type Spot = Int where 0 <= it < spots.size
 data Survey { found: List<(Kind, Spot)>, hidden: List<Spot>, is_brief: Bool }
 type Surveys = List<Survey> where it.size <= 8
 
-fn place_of(spot: Spot, origin: Cell) -> Vec2 {
-  (right, down) = spots[spot]
+fn place_of(spot: Spot, origin: Cell) -> Vec2 { beside(origin, spots[spot].0, spots[spot].1) }
+
+fn beside(origin: Cell, right: Int, down: Int) -> Vec2 {
   cell = walk(origin, if right < 0 { 3 } else { 0 }, right.abs())
   center_of(walk(cell, if down < 0 { 4 } else { 1 }, down.abs()))
 }
@@ -272,6 +273,18 @@ test "marks and flashes do just the same at every edge and corner as in the midd
           expect lies(marks.all[n].at, mark.at - center_of(middle), origin)
         }
       }
+    }
+  }
+}
+
+test "a reach is as long in every direction, over any edge or corner" {
+  origin = cell_at(vec2(each(0.0, 55.0, 150.0, 251.0, 305.5), each(0.0, 90.0, 183.6)))
+  reach = each(1.9, 8.9, 14.9)
+  for right in -18..=18 {
+    for down in -18..=18 {
+      found = nearest(1, center_of(origin), F32(reach), _ => beside(origin, right, down))
+      expect (found is not none)
+        == (F64(right * right + right * down + down * down) < reach * reach)
     }
   }
 }
