@@ -48,3 +48,9 @@ canvas:focus-visible ~ .dock #keys { display: block; }
 .tools button[aria-pressed="true"] { background: #ffc233; color: #181000; }
 .dial { gap: 2px; width: 7rem; font-size: 0.8rem; }
 .dial input { width: 100%; min-width: 0; }
+
+.toolbar { position: fixed; top: 12px; right: 12px; display: flex; padding: 3px; }
+.toolbar > button { flex-direction: column; gap: 2px; width: 44px; height: 44px; padding: 0; font-size: 0.7rem; }
+
+/* On a phone there's no room for a row beside the legend. */
+@media (max-width: 30rem) { .toolbar { flex-direction: column; } }

@@ -10,13 +10,17 @@ import ./hand { Hand }
 import ./legend { Legend }
 import ./lens { Lens }
 import ./picture
+import ./relief { calm_freshness }
+import ./status { Status }
+import ./studio { Piece, Setting, Studio, out_of_sight }
 import ./tally { Tally }
+import ./toolbar { Command, Toolbar }
 import ./tools { Tool }
 import ./world { World, is_melting }
 
 // Once the world is made, oil is only swapped in a step, at the heat that the slider is set to.
 claim never uses Film.try_swap except [World.new, World.step]
-claim never uses World.step except [step_at_set_heat]
+claim never uses World.step except [Studio.step]
 
 // The film is only ever touched by the hand, and its posts and paint only changed by a touch.
 claim never uses World.touch except [Hand.move_to, Hand.rest]
@@ -28,6 +32,17 @@ const step_ms = 1000.0 / 60.0
 var screen: HTMLCanvasElement? = none
 var has_gpu: Bool? = none
 var tally: Tally? = none
+var status = Status {}
+
+// What the studio has yet to do, in order. The studio itself isn't in a var, since the checks that
+// a var's lists need would make each step a quarter slower.
+var requests: List<Request> = []
+
+type Request =
+  | tick
+  | move(tool: Tool, to: Vec2, is_pressed: Bool)
+  | set_heat(Setting)
+  | command(Command)
 
 type Presser = pointer(id: Int) | keyboard
 
@@ -37,13 +52,6 @@ var presser: Presser? = none
 // Where the tool last moved to, and the window's size at that time. Both are in pixels.
 var aim: Vec2? = none
 var window_size = vec2(1, 1)
-
-// The tool's moves since the last frame, to places on the film.
-var moves: List<Move> = []
-
-data Move { tool: Tool, at: Vec2, is_pressed: Bool }
-
-const out_of_sight: Vec2 = vec2(-99, -99)
 
 // There's only one tool, so while one finger or key presses it, the others are ignored.
 fn has_tool(user: Presser) -> Bool { @presser is none or @presser == user }
@@ -96,33 +104,17 @@ fn move_tool(user: Presser, to: Vec2, size: Vec2, is_down: Bool) {
   (@aim, @window_size) = (to, size)
   @presser = if is_down { user } else { none }
   at = Lens(size.x / size.y).on_film(to / size)
-  record(Move { tool: controls.tool, at, is_pressed: is_down })
+  move_hand(at, is_down)
 }
 
 fn lift_hand() {
   @presser = none
-  record(Move { tool: controls.tool, at: out_of_sight, is_pressed: false })
+  move_hand(out_of_sight, false)
 }
 
 // While there's no GPU the film can't be seen, so a move only lifts the tool off it.
-fn record(move: Move) {
-  if @has_gpu == true { @moves.push(move) } else { @moves = [Move { ..move, is_pressed: false }] }
-}
-
-fn use_tool(edit hand: Hand, edit world: World) {
-  (hand.dab.tool, hand.dab.paint) = (controls.tool, controls.paint)
-  for move in replace(edit @moves, []) {
-    hand.dab.tool = move.tool
-    hand.move_to(edit world, move.at, move.is_pressed)
-  }
-
-  hand.rest(edit world)
-}
-
-fn step_at_set_heat(edit world: World) {
-  claim World.step.calls.size == 1 and world.plate.oven == controls.oven
-
-  world.step(controls.oven)
+fn move_hand(to: Vec2, is_pressed: Bool) {
+  @requests.push(:move(controls.tool, to, is_pressed and @has_gpu == true))
 }
 
 // A browser may take its GPU away, as after a long sleep, and then have none for a while.
@@ -143,11 +135,7 @@ fn first_seed() -> u32 {
   u32.wrap(router.query("seed")?.to_int() else Random.below(1_000_000_000))
 }
 
-task play {
-  // There's only ever one world, so nothing that a person has made in it is thrown away.
-  claim World.new.calls.size <= 1
-
-  var world = World(first_seed()), hand = Hand(:comb, out_of_sight)
+task keep_time {
   var last_frame = await Window.next_frame(), unspent = step_ms / 4.0
   loop {
     now = await Window.next_frame()
@@ -155,17 +143,59 @@ task play {
     // A slow machine gets a slower world, since catching up would only make its frames later.
     unspent = min(unspent + now - last_frame, 1.75 * step_ms)
     last_frame = now
-    canvas = @screen else continue
     if @has_gpu != true or unspent < step_ms { continue }
 
     unspent -= step_ms
-    graphics.resize_to_display(canvas)
-    lens = Lens(F32(canvas.width) / F32(max(canvas.height, 1)))
-    use_tool(edit hand, edit world)
-    step_at_set_heat(edit world)
-    picture.draw(canvas, lens, world, hand.dab, controls.shows_marks)
-    @tally = Tally.of(world, lens)
+    @requests.push(:tick)
   }
+}
+
+task work {
+  // There's only ever one world, so nothing that a person has made in it is thrown away.
+  claim World.new.calls.size <= 1
+
+  var studio = Studio(Piece { world: World(first_seed()) }, false)
+  loop {
+    @status = Status.of(studio)
+    await until not @requests.is_empty()
+    for request in replace(edit @requests, []) { carry_out(edit studio, request) }
+  }
+}
+
+fn carry_out(edit studio: Studio, request: Request) {
+  match request {
+    :tick => {
+      studio.choose(controls.tool, controls.paint)
+      studio.rest_hand()
+      studio.step()
+      show(studio)
+    }
+    :move(tool, to, is_pressed) => {
+      studio.choose(tool, controls.paint)
+      studio.move_hand(to, is_pressed)
+    }
+    :set_heat(heat) => studio.set_heat(heat)
+    :command(command) => obey(edit studio, command)
+  }
+}
+
+fn obey(edit studio: Studio, command: Command) {
+  match command {
+    :pause => studio.set_paused(true)
+    :play => studio.set_paused(false)
+  }
+
+  show(studio)
+}
+
+// A paused film is drawn just as it is, or it would go on blending for a few frames.
+fn show(studio: Studio) {
+  canvas = @screen else return
+  graphics.resize_to_display(canvas)
+  lens = Lens(F32(canvas.width) / F32(max(canvas.height, 1)))
+  freshness = if studio.is_paused { 1 } else { calm_freshness }
+  picture.draw(canvas, lens, studio.piece.world, studio.hand.dab, controls.shows_marks, freshness)
+  @tally = Tally.of(studio.piece.world, lens)
 }
 
 view Page() {
@@ -191,8 +221,13 @@ view Page() {
       on.keyup={if event.key == " " and @presser == :keyboard { steer(Vec2.zero(), false) }}
       on.blur={if @presser == :keyboard { lift_hand() }}
     ></canvas>
-    <Legend tally={@tally} is_set_to_melt={is_melting(controls.oven)}/>
-    <Dock/>
+    <Legend tally={@tally} is_set_to_melt={is_melting(@status.heat)}/>
+    <Dock heat={@status.heat} on.heat={@requests.push(:set_heat(value))}/>
+    <Toolbar
+      is_shown={@has_gpu == true}
+      status={@status}
+      on.command={@requests.push(:command(value))}
+    />
     if @has_gpu == false {
       <p class="no-gpu">"This page needs a browser with WebGPU."</p>
     }

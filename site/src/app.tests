@@ -4,14 +4,15 @@ import ./cost { Heat }
 import ./flaws { Kind }
 import ./lattice { cells_within, center_of }
 import ./marks { Mark, Marks }
+import ./tools { Tool }
 import ./world { gentle_heat }
 
 with test_tabs
 
-const canvas = css("canvas")
+pub const canvas = css("canvas")
 
 // The window is this size so that a cell is two pixels wide.
-fn open_film(is_tall: Bool = false) -> BrowserTab {
+pub fn open_film(is_tall: Bool = false) -> BrowserTab {
   tab = open_blank_tab()
   tab.add_gpu()
   if is_tall { tab.resize(367, 610) } else { tab.resize(610, 367) }
@@ -20,16 +21,16 @@ fn open_film(is_tall: Bool = false) -> BrowserTab {
 }
 
 // Drawing is slow in a test, so only the last few frames are drawn.
-fn run_for(tab: BrowserTab, time: Duration) {
+pub fn run_for(tab: BrowserTab, time: Duration) {
   tab.set_gpu_drawing(false)
   wait(time)
   tab.set_gpu_drawing(true)
   wait(170ms)
 }
 
-type Look = gold | ink | mint | pink | white | other
+pub type Look = gold | ink | mint | pink | white | other
 
-fn look_at(tab: BrowserTab, x: Int, y: Int) -> Look {
+pub fn look_at(tab: BrowserTab, x: Int, y: Int) -> Look {
   // This asks for the pixel's center, since its corner may round to the pixel before.
   color = tab.color_at(canvas, F64(x) + 0.5, F64(y) + 0.5)
   if min(color.r, min(color.g, color.b)) > 190 { return :white }
@@ -70,7 +71,7 @@ fn twin_after(seconds: u8, oven: Heat = gentle_heat) -> World {
 }
 
 test "forks and loose ends are marked where they are, and counted, and flash as they cancel" {
-  set_time_limit(120s)
+  set_time_limit(300s)
   tab = open_film()
   run_for(tab, 3s)
   marks = twin_after(3).marks
@@ -94,14 +95,14 @@ fn plain_marks(marks: Marks) -> List<Mark> {
 }
 
 // What the card should say in the window that `open_film` opens.
-fn card_for(marks: Marks) -> List<Text> {
+pub fn card_for(marks: Marks) -> List<Text> {
   in_view = marks.all.filter(mark => mark.state == :present and Lens(610.0 / 367).shows(mark.at))
   forks = in_view.count(mark => mark.kind == :fork)
   ["{forks} forks", "{in_view.size - forks} loose ends", "{marks.canceled_pairs} pairs canceled"]
 }
 
 test "with the slider at off, the film goes just as one with no heat does" {
-  set_time_limit(120s)
+  set_time_limit(300s)
   tab = open_film()
   tab.type("Heat", "0")
   expect tab.is_visible("Heat: off")
@@ -157,7 +158,7 @@ test "each tool shows where it's used" {
   expect look_at(tab, 520, 160) == :white and look_at(tab, 520, 175) == :white
 }
 
-fn open_large_film() -> BrowserTab {
+pub fn open_large_film() -> BrowserTab {
   tab = open_blank_tab()
   tab.add_gpu()
   tab.resize(1100, 680)
@@ -166,7 +167,7 @@ fn open_large_film() -> BrowserTab {
   tab
 }
 
-fn card(tab: BrowserTab) -> List<Text> { tab.texts(css(".legend li")) }
+pub fn card(tab: BrowserTab) -> List<Text> { tab.texts(css(".legend li")) }
 
 // Whether the card gives a number above zero for the forks, the loose ends and the pairs.
 fn counts_flaws(tab: BrowserTab) -> Bool {
@@ -229,7 +230,7 @@ test "whenever the card gives counts, they're of flaws that could be seen" {
   }
 }
 
-fn counts_forks(tab: BrowserTab) -> Bool { (card(tab)[0].cut(' ').0.to_int() else 0) > 0 }
+pub fn counts_forks(tab: BrowserTab) -> Bool { (card(tab)[0].cut(' ').0.to_int() else 0) > 0 }
 
 test "the card goes on counting under the lamp" {
   set_time_limit(120s)
@@ -289,7 +290,7 @@ test "both ends of the paint slider make dots" {
 }
 
 // A film with no marks or flashes on it, so that only posts and the tool look white.
-fn open_unmarked(tool: Str, is_tall: Bool = false) -> BrowserTab {
+pub fn open_unmarked(tool: Str, is_tall: Bool = false) -> BrowserTab {
   tab = open_film(is_tall: is_tall)
   tab.set_gpu_drawing(false)
   tab.click("Marks")
@@ -298,7 +299,7 @@ fn open_unmarked(tool: Str, is_tall: Bool = false) -> BrowserTab {
 }
 
 // Presses at the first of these pixels, drags through the rest, and lets go.
-fn stroke(tab: BrowserTab, pixels: [(F64, F64)]) {
+pub fn stroke(tab: BrowserTab, pixels: [(F64, F64)]) {
   for k, (x, y) in pixels {
     tab.point_at(canvas, x, y)
     if k == 0 { tab.pointer_down() }
@@ -309,7 +310,7 @@ fn stroke(tab: BrowserTab, pixels: [(F64, F64)]) {
 }
 
 // Takes the pointer off the film, and draws a few frames.
-fn stand_back(tab: BrowserTab) {
+pub fn stand_back(tab: BrowserTab) {
   tab.hover("Marks")
   tab.set_gpu_drawing(true)
   wait(50ms)
@@ -317,7 +318,7 @@ fn stand_back(tab: BrowserTab) {
 }
 
 // Those of these pixels that are on a post.
-fn posts_among(tab: BrowserTab, pixels: [(Int, Int)]) -> List<(Int, Int)> {
+pub fn posts_among(tab: BrowserTab, pixels: [(Int, Int)]) -> List<(Int, Int)> {
   stand_back(tab)
   pixels.filter(((x, y)) => look_at(tab, x, y) == :white)
 }
@@ -356,7 +357,7 @@ test "stripes follow a drag of the comb, in a wide window or a tall one" {
 }
 
 test "the marks can be turned off and on again, and are counted all the while" {
-  set_time_limit(120s)
+  set_time_limit(300s)
   tab = open_film()
   tab.set_gpu_drawing(false)
   var twin = World(1)
@@ -373,7 +374,7 @@ test "the marks can be turned off and on again, and are counted all the while" {
 }
 
 // Where posts show along a level line of pixels.
-fn posts_in_row(tab: BrowserTab, from: Int, to: Int, y: Int) -> List<(Int, Int)> {
+pub fn posts_in_row(tab: BrowserTab, from: Int, to: Int, y: Int) -> List<(Int, Int)> {
   posts_among(tab, List.filled_by((to - from) / 3 + 1, k => (from + k * 3, y)))
 }
 

@@ -1,12 +1,12 @@
 // The dock of tools and settings.
 import icons { Icon }
 import ./cost { Heat }
+import ./studio { Setting, hottest_setting }
 import ./tools { Percent, Tool, least_gold, most_gold }
-import ./world { gentle_heat, is_melting }
+import ./world { is_melting }
 
 pub var tool = Tool.comb
 pub var paint: Percent = 41
-pub var oven: Heat = gentle_heat
 pub var shows_marks = true
 
 table icon_of(choice: Tool) -> icons.Drawing {
@@ -21,7 +21,7 @@ fn describe(heat: Heat) -> Str {
   if heat == 0 { "off" } else if is_melting(heat) { "melting" } else { "warm" }
 }
 
-pub view Dock() {
+pub view Dock(heat: Setting, on.heat: Setting) {
   <div class="panel dock">
     <p class="hint">
       {@tool.hint}
@@ -48,8 +48,15 @@ pub view Dock() {
       </label>
     }
     <label class="dial">
-      "Heat: {describe(@oven)}"
-      <input type="range" aria-label="Heat" min="0" max="160" value={edit @oven}/>
+      "Heat: {describe(heat)}"
+      <input
+        type="range"
+        aria-label="Heat"
+        min="0"
+        max={hottest_setting}
+        value={heat}
+        on.input={on.heat(value)}
+      />
     </label>
     <label><input type="checkbox" role="switch" checked={edit @shows_marks}/>"Marks"</label>
   </div>

@@ -13,10 +13,17 @@ import ./relief { Relief }
 import ./tools { Dab }
 import ./world { World }
 
-pub fn draw(canvas: HTMLCanvasElement, lens: Lens, world: World, dab: Dab, shows_marks: Bool) {
+pub fn draw(
+  canvas: HTMLCanvasElement,
+  lens: Lens,
+  world: World,
+  dab: Dab,
+  shows_marks: Bool,
+  freshness: F32,
+) {
   var frame = Frame(canvas)
   pixel_size = lens.camera.size.y / F32(frame.height)
-  relief = Relief(edit frame, world.film, world.plate)
+  relief = Relief(edit frame, world.film, world.plate, freshness)
 
   frame.render_to_screen(black, (edit pass) => {
     pass.camera = lens.camera

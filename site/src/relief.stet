@@ -7,8 +7,9 @@ import ./film { Film }
 import ./lattice
 import ./plate { Plate }
 
-// Each frame is blended into the last by this much, which calms the shiver of single swaps.
-const freshness: F32 = 0.3
+// While the film plays, each frame is blended into the last by this much, which calms the shiver
+// of single swaps.
+pub const calm_freshness: F32 = 0.3
 
 const grain_samples = 40
 const grain_radius: F32 = 8
@@ -23,11 +24,12 @@ pub type Relief { levels: Texture, grains: Texture }
 // of a stripe agree, and is short where they have no one direction. `steepness` is their mean size.
 pub data Spot { level: F32, slope: Vec2, grain: Vec2, steepness: F32, warmth: F32 }
 
-pub fn Relief.new(edit frame: Frame, film: Film, plate: Plate) -> Relief {
+// With a `freshness` of 1, nothing is left of the last frame.
+pub fn Relief.new(edit frame: Frame, film: Film, plate: Plate, freshness: F32) -> Relief {
   gold = gpu.Buffer.of(film.gold)
   levels = frame.render_to_persistent_texture(0, 915, 550, (edit pass, last_frame) => {
     pass.fill_with_alpha(:replace, pixel => {
-      last = last_frame.sample(pixel.uv)
+      last = if freshness < 1 { last_frame.sample(pixel.uv) } else { transparent }
       last.mix(level_and_slope(gold, pixel.uv * lattice.size), max(freshness, 1 - last.a))
     })
   })

@@ -12,7 +12,9 @@ pub type Tally {
   pub readonly was_melting: Bool,
 }
 
-pub fn Tally.of(world: World, lens: Lens) -> Tally {
+// This is none until the film has first been counted.
+pub fn Tally.of(world: World, lens: Lens) -> Tally? {
+  if world.age == 0 { return none }
   Tally {
     forks: count_in_view(world.marks, :fork, lens),
     loose_ends: count_in_view(world.marks, :loose_end, lens),

@@ -26,7 +26,7 @@ pub type World {
   pub readonly marks: Marks = Marks(),
   sweeper: Sweeper,
   finder: Finder = Finder(),
-  age: Int = 0,
+  pub readonly age: Int = 0,
 }
 
 pub fn World.new(seed: u32) -> World {

@@ -1,0 +1,9 @@
+// What the controls show of the studio.
+import ./studio { Setting, Studio }
+import ./world { gentle_heat }
+
+pub data Status { heat: Setting = gentle_heat, is_paused: Bool = false }
+
+pub fn Status.of(studio: Studio) -> Status {
+  Status { heat: studio.piece.heat, is_paused: studio.is_paused }
+}
