@@ -4,6 +4,7 @@ import gpu
 import graphics
 import router
 import shading { Vec2, vec2 }
+import widgets/shortcuts
 import ./controls { Dock }
 import ./film { Film }
 import ./hand { Hand }
@@ -41,6 +42,7 @@ var requests: List<Request> = []
 type Request =
   | tick
   | move(tool: Tool, to: Vec2, is_pressed: Bool)
+  | let_go
   | set_heat(Setting)
   | command(Command)
 
@@ -99,8 +101,10 @@ fn steer(way: Vec2, is_down: Bool) {
 }
 
 fn move_tool(user: Presser, to: Vec2, size: Vec2, is_down: Bool) {
-  // When the window changes, the film jumps under the tool, and that isn't a stroke.
-  if size != @window_size { lift_hand() }
+  // When the window changes, the film jumps under the tool, and that isn't a stroke. It's still
+  // the same press.
+  if size != @window_size { move_hand(out_of_sight, false) }
+  if not is_down { @requests.push(:let_go) }
   (@aim, @window_size) = (to, size)
   @presser = if is_down { user } else { none }
   at = Lens(size.x / size.y).on_film(to / size)
@@ -109,6 +113,7 @@ fn move_tool(user: Presser, to: Vec2, size: Vec2, is_down: Bool) {
 
 fn lift_hand() {
   @presser = none
+  @requests.push(:let_go)
   move_hand(out_of_sight, false)
 }
 
@@ -168,13 +173,16 @@ fn carry_out(edit studio: Studio, request: Request) {
       studio.choose(controls.tool, controls.paint)
       studio.rest_hand()
       studio.step()
-      show(studio)
+
+      // A paused film is drawn just as it is, or it would go on blending for a few frames.
+      show(studio, if studio.is_paused { 1 } else { calm_freshness })
     }
     :move(tool, to, is_pressed) => {
       studio.choose(tool, controls.paint)
       studio.move_hand(to, is_pressed)
     }
-    :set_heat(heat) => studio.set_heat(heat)
+    :let_go => studio.let_go()
+    :set_heat(heat) => studio.set_heat(heat, Clock.monotonic())
     :command(command) => obey(edit studio, command)
   }
 }
@@ -183,24 +191,32 @@ fn obey(edit studio: Studio, command: Command) {
   match command {
     :pause => studio.set_paused(true)
     :play => studio.set_paused(false)
+    :undo => studio.undo()
+    :redo => studio.redo()
   }
 
-  show(studio)
+  // If the film was replaced under a tool, whatever was holding that has to press again.
+  if not studio.is_in_stroke { @presser = none }
+  show(studio, 1)
 }
 
-// A paused film is drawn just as it is, or it would go on blending for a few frames.
-fn show(studio: Studio) {
+fn show(studio: Studio, freshness: F32) {
   canvas = @screen else return
   graphics.resize_to_display(canvas)
   lens = Lens(F32(canvas.width) / F32(max(canvas.height, 1)))
-  freshness = if studio.is_paused { 1 } else { calm_freshness }
   picture.draw(canvas, lens, studio.piece.world, studio.hand.dab, controls.shows_marks, freshness)
   @tally = Tally.of(studio.piece.world, lens)
 }
 
+fn ask_for(command: Command) {
+  if toolbar.is_enabled(command, @status, @has_gpu == true) { @requests.push(:command(command)) }
+}
+
 view Page() {
+  var listener = shortcuts.Listener()
+
   // The browser's menu may swallow a release, so the tool is let go as it opens.
-  <main class="dark" on.contextmenu={lift_hand()}>
+  <main class="dark" on.contextmenu={lift_hand()} on.keydown={if @listener.press(event, toolbar.keys) is some(command) { ask_for(command) }}>
     <canvas
       role="application"
       tabindex="0"
@@ -226,7 +242,7 @@ view Page() {
     <Toolbar
       is_shown={@has_gpu == true}
       status={@status}
-      on.command={@requests.push(:command(value))}
+      on.command={ask_for(value)}
     />
     if @has_gpu == false {
       <p class="no-gpu">"This page needs a browser with WebGPU."</p>

@@ -1,5 +1,7 @@
 import test_tabs { BrowserTab, TestColor, css, open_tab, wait }
-import ./app { canvas, card, look_at, open_unmarked, posts_among, stand_back, stroke }
+import ./app {
+  canvas, card, open_film, posts_in_row, open_unmarked, posts_among, stand_back, stroke,
+}
 
 with test_tabs
 
@@ -48,4 +50,103 @@ test "posts and paint show at once on a paused film, and the oils elsewhere stay
   wait(1s)
   stand_back(tab)
   expect shown != painted and colors_from(tab, 10.5, 90.5) == shown
+}
+
+fn open_paused(tool: Str) -> BrowserTab {
+  tab = open_unmarked(tool)
+  wait(100ms)
+  tab.click("Pause")
+  tab
+}
+
+test "the last 20 actions can be undone, and an Undo lets go of the tool" {
+  set_time_limit(300s)
+  tab = open_paused("Post")
+  expect tab.is_disabled("Undo") and tab.is_disabled("Redo")
+  taps = List.filled_by(21, k => (60 + k % 7 * 70, 130 + k / 7 * 40))
+  for (x, y) in taps { stroke(tab, [(F64(x), F64(y))]) }
+  expect posts_among(tab, taps) == taps
+  for _ in 0..20 { tab.click("Undo") }
+  expect tab.is_disabled("Undo") and posts_among(tab, taps) == [taps[0]]
+
+  tab.point_at(canvas, 300.0, 150.0)
+  tab.pointer_down()
+  wait(50ms)
+  expect tab.is_disabled("Redo")
+  tab.press("ctrl+z")
+  wait(50ms)
+  tab.point_at(canvas, 340.0, 150.0)
+  wait(50ms)
+  tab.pointer_up()
+  expect posts_in_row(tab, 300, 340, 150) == [] and tab.is_disabled("Undo")
+  tab.click("Redo")
+  expect posts_among(tab, [(300, 150), (340, 150)]) == [(300, 150)] and tab.is_visible("Play")
+}
+
+test "Ctrl or Cmd with Z undoes, and with Shift too it redoes, wherever the focus is" {
+  set_time_limit(120s)
+  tab = open_paused("Post")
+  tab.type("Heat", "60")
+  for modifier in ["ctrl", "meta"] {
+    for place in [canvas, "Heat", "Comb", "Play"] {
+      tab.press_in(place, "{modifier}+z")
+      expect tab.value("Heat") == "48"
+      tab.press("{modifier}+shift+z")
+      expect tab.value("Heat") == "60"
+    }
+  }
+
+  // This disables the button that has the focus.
+  tab.press_in("Undo", "enter")
+  wait(50ms)
+  tab.press("ctrl+shift+z")
+  expect tab.value("Heat") == "60"
+}
+
+test "changes of Heat less than a second apart are one action" {
+  set_time_limit(120s)
+  tab = open_paused("Post")
+  for (heat, time) in [(50, 900ms), (60, 900ms), (70, 1100ms), (80, 0ms)] {
+    tab.type("Heat", "{heat}")
+    wait(time)
+  }
+
+  tab.click("Undo")
+  expect tab.value("Heat") == "70"
+  tab.click("Undo")
+  expect tab.value("Heat") == "48" and tab.is_disabled("Undo")
+}
+
+test "a press is one action even if the window changes, and a second finger's is another" {
+  set_time_limit(120s)
+  tab = open_paused("Post")
+  tab.point_at(canvas, 300.0, 150.0)
+  tab.pointer_down()
+  tab.resize(600, 400)
+  tab.point_at(canvas, 200.0, 150.0)
+  tab.pointer_up()
+  tab.click("Undo")
+  expect tab.is_disabled("Undo")
+
+  tab.finger_down(canvas, 100.0, 180.0)
+  tab.finger_down(canvas, 200.0, 180.0, finger: 2)
+  tab.finger_up()
+  tab.finger_up(finger: 2)
+  tab.tap("Undo")
+  expect posts_among(tab, [(100, 180), (200, 180)]) == [(100, 180)]
+}
+
+test "an Undo leaves nothing of the later film on the screen, and the card counts at once" {
+  set_time_limit(120s)
+  tab = open_paused("Post")
+  stand_back(tab)
+  (colors, counts) = (colors_from(tab, 100.5, 100.5), card(tab))
+  tab.type("Heat", "160")
+  tab.click("Play")
+  wait(500ms)
+  stand_back(tab)
+  tab.set_gpu_drawing(true)
+  tab.click("Undo")
+  expect colors_from(tab, 100.5, 100.5) == colors and card(tab) == counts
+  expect tab.is_visible("Pause")
 }
