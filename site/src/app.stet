@@ -216,7 +216,11 @@ view Page() {
   var listener = shortcuts.Listener()
 
   // The browser's menu may swallow a release, so the tool is let go as it opens.
-  <main class="dark" on.contextmenu={lift_hand()} on.keydown={if @listener.press(event, toolbar.keys) is some(command) { ask_for(command) }}>
+  <main
+    class="dark"
+    on.contextmenu={lift_hand()}
+    on.keydown={if @listener.press(event, toolbar.keys) is some(command) { ask_for(command) }}
+  >
     <canvas
       role="application"
       tabindex="0"
@@ -239,11 +243,7 @@ view Page() {
     ></canvas>
     <Legend tally={@tally} is_set_to_melt={is_melting(@status.heat)}/>
     <Dock heat={@status.heat} on.heat={@requests.push(:set_heat(value))}/>
-    <Toolbar
-      is_shown={@has_gpu == true}
-      status={@status}
-      on.command={ask_for(value)}
-    />
+    <Toolbar is_shown={@has_gpu == true} status={@status} on.command={ask_for(value)}/>
     if @has_gpu == false {
       <p class="no-gpu">"This page needs a browser with WebGPU."</p>
     }

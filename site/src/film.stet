@@ -1,5 +1,6 @@
 // The film of oil, and the swap that's the only way for oil to move in it. Other modules can't
 // write a Film's fields, so the claims here hold whatever they ask for.
+import bytes { Bytes }
 import ./cost { Drops, Ties, capacity, contrast_weight, max_ties, tie_weight }
 import ./lattice { Border, Cell, Side, border_count, cell_count, neighbor, owner, partner }
 import ./plate { Plate }
@@ -13,6 +14,8 @@ pub type Film {
   pub readonly ties: List<Ties>,
   pub readonly is_post: List<Bool>,
 } where gold.size == cell_count and ties.size == border_count and is_post.size == cell_count
+
+pub Film is Bytes
 
 // A perfectly mixed film, with this much gold in every cell.
 pub fn Film.new(gold: Drops) -> Film {

@@ -1,4 +1,5 @@
 // Finds the places where a gold stripe forks or stops.
+import bytes { Bytes }
 import shading { Vec2 }
 import ./cost { Drops, half_full }
 import ./lattice { cell_count, center_of, way_between }
@@ -17,6 +18,8 @@ pub fn Flaw.is_near(self, place: Vec2, reach: F32) -> Bool {
 }
 
 pub type Finder { is_gold: List<Bool> } where is_gold.size == cell_count
+
+pub Finder is Bytes
 
 pub fn Finder.new() -> Finder { Finder { is_gold: List.filled(cell_count, false) } }
 

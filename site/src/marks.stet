@@ -1,6 +1,7 @@
 // The marks that follow flaws from one survey to the next. When two flaws vanish together, their
 // marks slide into each other and leave a ripple. The film's edges are joined, so every distance
 // here is by the short way.
+import bytes { Bytes }
 import shading { Vec2, saturate }
 import ./cost { stripe_spacing }
 import ./flaws { Flaw, Kind }
@@ -35,6 +36,8 @@ pub type Marks {
   pub readonly canceled_pairs: Int = 0,
   last_found: List<Flaw> = [],
 }
+
+pub Marks is Bytes
 
 pub fn Marks.new() -> Marks { Marks {} }
 

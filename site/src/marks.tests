@@ -288,3 +288,5 @@ test "a reach is as long in every direction, over any edge or corner" {
     }
   }
 }
+
+pub fn with_pairs(canceled_pairs: Int) -> Marks { Marks { canceled_pairs } }

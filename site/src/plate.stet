@@ -1,4 +1,5 @@
 // The plate that the film lies on, which can heat each cell and attract either oil to it.
+import bytes { Bytes }
 import math { tau }
 import shading { Vec2, cos, mix, smoothstep }
 import ./cost { Heat, Lure, max_heat, max_lure, stripe_spacing }
@@ -15,6 +16,8 @@ pub type Plate {
   lures: List<Lure>,
   coats: List<Lure>,
 } where warmth.size == cell_count and lures.size == cell_count and coats.size == cell_count
+
+pub Plate is Bytes
 
 pub fn Plate.new(oven: Heat) -> Plate {
   Plate {

@@ -2,8 +2,18 @@
 import ./studio { Setting, Studio }
 import ./world { gentle_heat }
 
-pub data Status { heat: Setting = gentle_heat, is_paused: Bool = false, can_undo: Bool = false, can_redo: Bool = false }
+pub data Status {
+  heat: Setting = gentle_heat,
+  is_paused: Bool = false,
+  can_undo: Bool = false,
+  can_redo: Bool = false,
+}
 
 pub fn Status.of(studio: Studio) -> Status {
-  Status { heat: studio.piece.heat, is_paused: studio.is_paused, can_undo: not studio.history.done.is_empty(), can_redo: not studio.history.undone.is_empty() }
+  Status {
+    heat: studio.piece.heat,
+    is_paused: studio.is_paused,
+    can_undo: not studio.history.done.is_empty(),
+    can_redo: not studio.history.undone.is_empty(),
+  }
 }

@@ -1,4 +1,5 @@
 // The film that's being worked on, and all the ways to change it.
+import bytes { Bytes }
 import shading { Vec2, vec2 }
 import ./cost { Heat }
 import ./hand { Hand }
@@ -13,6 +14,7 @@ pub type Setting = Heat where it <= hottest_setting
 
 // A piece of work, which the page calls a film. It has all that decides what happens next.
 pub data Piece { world: World, heat: Setting = gentle_heat }
+pub Piece is Bytes { is_saved = true }
 
 pub const out_of_sight: Vec2 = vec2(-99, -99)
 

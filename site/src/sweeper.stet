@@ -15,12 +15,26 @@ const most_shaking_heat: Heat = 80
 
 // The borders are visited in a shuffled order, since going row by row would itself comb the
 // stripes.
-pub type Sweeper { order: List<Border>, dice: u32 }
+pub type Sweeper { seed: u32, order: Frozen<List<Border>>, dice: u32 }
+  claim @order.value == shuffled(@seed)
+
+// The order would nearly double the size of a saved film, so it's made again from the seed.
+pub Sweeper is StandIn {
+  fn stand_in(self) -> (u32, u32) { (@seed, @dice) }
+
+  fn from_stand_in(take saved: (u32, u32)) -> Sweeper? {
+    Sweeper { ..Sweeper(saved.0), dice: saved.1 }
+  }
+}
 
 pub fn Sweeper.new(seed: u32) -> Sweeper {
+  Sweeper { seed, order: Frozen.of(shuffled(seed)), dice: seed }
+}
+
+fn shuffled(seed: u32) -> List<Border> {
   var order = List.filled_by(border_count, border => Border(border)), rng = random.new(seed)
   rng.shuffle(edit order)
-  Sweeper { order, dice: seed }
+  order
 }
 
 // Offers one swap at every border.

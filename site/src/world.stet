@@ -1,4 +1,5 @@
 // Everything that changes as time passes.
+import bytes { Bytes }
 import shading { Vec2 }
 import ./cost { Drops, Heat, capacity, half_full, max_heat }
 import ./film { Film }
@@ -28,6 +29,8 @@ pub type World {
   finder: Finder = Finder(),
   pub readonly age: Int = 0,
 }
+
+pub World is Bytes
 
 pub fn World.new(seed: u32) -> World {
   var world = World { film: Film(half_full), plate: Plate(0), sweeper: Sweeper(seed) }

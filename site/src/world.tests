@@ -262,3 +262,8 @@ test "every share that can be painted finds a pattern with nothing to grow from"
   run_for(edit world, 5)
   expect scarcer_cover(world, share) >= 15
 }
+
+// A world that no amount of playing could give.
+pub fn with_counts(age: Int, canceled_pairs: Int) -> World {
+  World { ..blank(), age, marks: marks.with_pairs(canceled_pairs) }
+}

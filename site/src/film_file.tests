@@ -1,0 +1,69 @@
+import shading { vec2 }
+import ./cost { Heat }
+import ./tools { Dab, Tool }
+import ./world { World, blank, with_counts }
+
+fn use_each_tool(edit world: World, y: F32) {
+  for k, tool in [Tool.comb, :warm, :paint, :post] {
+    for x in 0..20 { world.touch(Dab { tool, at: vec2(F32(x + k * 70), y) }) }
+  }
+}
+
+// This is saved between surveys, with warmth, grooves and flashes that have yet to fade.
+test "a film that's read back goes on exactly as the one that was saved" {
+  set_time_limit(120s)
+  var saved = Piece { world: World(7), heat: 60 }
+  for _ in 0..100 { saved.world.step(48) }
+  use_each_tool(edit saved.world, 50)
+  expect not saved.world.marks.ripples.is_empty()
+  var opened = read(write(saved)) else panic("a saved film opens")
+  expect opened == saved
+  for oven in [60, 160, 0] {
+    use_each_tool(edit saved.world, 120)
+    use_each_tool(edit opened.world, 120)
+    for _ in 0..30 {
+      saved.world.step(Heat(oven))
+      opened.world.step(Heat(oven))
+    }
+  }
+
+  expect opened == saved
+}
+
+test "a file that's cut short, added to or changed isn't a film" {
+  file = write(Piece { world: blank() })
+  expect read(file) is not none
+  for size in [0, 3, 4, 5, file.size / 2, file.size - 1] { expect read(file[..size]) is none }
+  expect read(file + [0]) is none
+  for at in [0, 3, 4, file.size / 2, file.size - 1] {
+    var changed = copy file
+    changed[at] ^= 1
+    expect read(changed) is none
+  }
+}
+
+test "other bytes aren't a film, even with the right checksum" (body: List<u8>) {
+  var file = List<u8>()
+  file.put_be32(crc.crc32(0, body))
+  file.extend(body)
+  expect read(file) is none
+}
+
+test "a film with made-up counts is refused" {
+  (age, pairs) = each((Int.max_value(), 0), (-1, 0), (0, Int.max_value()), (0, -1))
+  expect read(write(Piece { world: with_counts(age, pairs) })) is none
+}
+
+// Marks are all that vary much in size, and a film has the most as it cools from melting.
+test "a film that's crowded with posts and marks is well under 2 MB" {
+  set_time_limit(120s)
+  var world = World(7)
+  for k in 0..2000 {
+    world.touch(Dab { tool: :post, at: vec2(F32(k % 61) * 5, F32(k / 61) * 5.3) })
+  }
+
+  for oven in [160, 111, 160, 0] {
+    for _ in 0..25 { world.step(Heat(oven)) }
+    expect write(Piece { world }).size < 1_100_000
+  }
+}
