@@ -52,5 +52,11 @@ canvas:focus-visible ~ .dock #keys { display: block; }
 .toolbar { position: fixed; top: 12px; right: 12px; display: flex; padding: 3px; }
 .toolbar > button { flex-direction: column; gap: 2px; width: 44px; height: 44px; padding: 0; font-size: 0.7rem; }
 
+.notices { position: fixed; top: 74px; right: 12px; display: grid; gap: 6px; justify-items: end; pointer-events: none; }
+.notices p { margin: 0; padding: 8px 14px; border-color: #ffc233; font-size: 0.85rem; }
+
 /* On a phone there's no room for a row beside the legend. */
-@media (max-width: 30rem) { .toolbar { flex-direction: column; } }
+@media (max-width: 30rem) {
+  .toolbar { flex-direction: column; }
+  .notices { inset: 140px 70px auto 12px; justify-items: start; }
+}

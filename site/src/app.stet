@@ -7,6 +7,7 @@ import shading { Vec2, vec2 }
 import widgets/shortcuts
 import ./controls { Dock }
 import ./film { Film }
+import ./film_file
 import ./hand { Hand }
 import ./legend { Legend }
 import ./lens { Lens }
@@ -34,6 +35,7 @@ var screen: HTMLCanvasElement? = none
 var has_gpu: Bool? = none
 var tally: Tally? = none
 var status = Status {}
+var was_file_refused = false
 
 // What the studio has yet to do, in order. The studio itself isn't in a var, since the checks that
 // a var's lists need would make each step a quarter slower.
@@ -45,6 +47,7 @@ type Request =
   | let_go
   | set_heat(Setting)
   | command(Command)
+  | open(contents: List<u8>)
 
 type Presser = pointer(id: Int) | keyboard
 
@@ -181,8 +184,15 @@ fn carry_out(edit studio: Studio, request: Request) {
       studio.choose(tool, controls.paint)
       studio.move_hand(to, is_pressed)
     }
-    :let_go => studio.let_go()
-    :set_heat(heat) => studio.set_heat(heat, Clock.monotonic())
+    :let_go => if studio.is_in_stroke {
+      studio.let_go()
+      note_change()
+    }
+    :set_heat(heat) => {
+      studio.set_heat(heat, Clock.monotonic())
+      note_change()
+    }
+    :open(contents) => open(edit studio, contents)
     :command(command) => obey(edit studio, command)
   }
 }
@@ -193,10 +203,41 @@ fn obey(edit studio: Studio, command: Command) {
     :play => studio.set_paused(false)
     :undo => studio.undo()
     :redo => studio.redo()
+    :save => return save(studio.piece)
   }
 
+  show_change(studio)
+}
+
+fn save(piece: Piece) {
+  Files.download(Files.from_bytes("oils.film", "application/octet-stream", film_file.write(piece)))
+}
+
+action read_chosen(file: File) {
+  queue if running
+
+  @was_file_refused = false
+  contents = if Files.size(file) <= film_file.largest_size { await Files.read_bytes(file) } else { none }
+  if contents is some(found) { @requests.push(:open(found)) } else { @was_file_refused = true }
+}
+
+fn open(edit studio: Studio, contents: [u8]) {
+  piece = film_file.read(contents) else {
+    @was_file_refused = true
+    return
+  }
+
+  studio.bring_in(piece, true)
+  show_change(studio)
+}
+
+// The person has ended an action, or has undone, redone, paused or played.
+fn note_change() { @was_file_refused = false }
+
+fn show_change(studio: Studio) {
   // If the film was replaced under a tool, whatever was holding that has to press again.
   if not studio.is_in_stroke { @presser = none }
+  note_change()
   show(studio, 1)
 }
 
@@ -204,8 +245,9 @@ fn show(studio: Studio, freshness: F32) {
   canvas = @screen else return
   graphics.resize_to_display(canvas)
   lens = Lens(F32(canvas.width) / F32(max(canvas.height, 1)))
-  picture.draw(canvas, lens, studio.piece.world, studio.hand.dab, controls.shows_marks, freshness)
   @tally = Tally.of(studio.piece.world, lens)
+  if @has_gpu != true { return }
+  picture.draw(canvas, lens, studio.piece.world, studio.hand.dab, controls.shows_marks, freshness)
 }
 
 fn ask_for(command: Command) {
@@ -243,7 +285,10 @@ view Page() {
     ></canvas>
     <Legend tally={@tally} is_set_to_melt={is_melting(@status.heat)}/>
     <Dock heat={@status.heat} on.heat={@requests.push(:set_heat(value))}/>
-    <Toolbar is_shown={@has_gpu == true} status={@status} on.command={ask_for(value)}/>
+    <Toolbar is_shown={@has_gpu == true} status={@status} on.command={ask_for(value)} on.open={read_chosen(value)}/>
+    <div class="notices" role="alert">
+      if @was_file_refused { <p class="panel">"That isn't a saved film."</p> }
+    </div>
     if @has_gpu == false {
       <p class="no-gpu">"This page needs a browser with WebGPU."</p>
     }

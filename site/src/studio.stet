@@ -95,6 +95,13 @@ pub fn Studio.rest_hand(edit self) {
   @hand.rest(edit @piece.world)
 }
 
+// Puts another piece in this one's place, as an action that can be undone.
+pub fn Studio.bring_in(edit self, take piece: Piece, is_paused: Bool) {
+  @begin_action()
+  (@piece, @is_paused) = (piece, is_paused)
+  @end_action()
+}
+
 pub fn Studio.undo(edit self) {
   if @history.undo(edit @piece) { @end_action() }
 }

@@ -1,7 +1,11 @@
-import test_tabs { BrowserTab, TestColor, css, open_tab, wait }
+import test_tabs { BrowserTab, TestColor, becomes_true, css, open_tab, role, wait }
 import ./app {
   canvas, card, open_film, posts_in_row, open_unmarked, posts_among, stand_back, stroke,
 }
+
+import ./film_file
+import ./studio { Piece }
+import ./world { World }
 
 with test_tabs
 
@@ -149,4 +153,89 @@ test "an Undo leaves nothing of the later film on the screen, and the card count
   tab.click("Undo")
   expect colors_from(tab, 100.5, 100.5) == colors and card(tab) == counts
   expect tab.is_visible("Pause")
+}
+
+pub fn pick(tab: BrowserTab, item: Str) {
+  tab.click("More")
+  tab.click(role(:menuitem, item))
+}
+
+// Presses Save, and returns the file.
+pub fn saved_file(tab: BrowserTab) -> List<u8> {
+  earlier = tab.downloads().size
+  pick(tab, "Save")
+  expect becomes_true(2s, () => tab.downloads().size > earlier)
+  file = tab.downloads()[earlier]
+  expect file.name == "oils.film" and file.body.size <= 2_000_000
+  file.body
+}
+
+pub fn saved_piece(tab: BrowserTab) -> Piece {
+  film_file.read(saved_file(tab)) else panic("Save writes a film")
+}
+
+pub fn open_file(tab: BrowserTab, name: Str) {
+  tab.type(css("input[type=file]"), name)
+  wait(50ms)
+}
+
+const refusal = "That isn't a saved film."
+
+test "a file that isn't a whole saved film is refused, and changes nothing" {
+  set_time_limit(300s)
+  tab = open_paused("Post")
+  stroke(tab, [(300.0, 150.0)])
+  good = saved_file(tab)
+  var changed = copy good
+  changed[good.size / 2] ^= 1
+  tab.add_file("good.film", "", good)
+  tab.add_file("empty.film", "", [])
+  tab.add_file("oils.png", "image/png", [0x89, 'P', 'N', 'G', 13, 10, 26, 10, 0, 0, 0, 13])
+  tab.add_file("half.film", "", good[..good.size / 2])
+  tab.add_file("changed.film", "", changed)
+  tab.add_file("long.film", "", good + good + good)
+  bad_names = ["empty.film", "oils.png", "half.film", "changed.film", "long.film"]
+
+  for x in [340.0, 380.0] { stroke(tab, [(x, 150.0)]) }
+  tab.click("Undo")
+  before = saved_file(tab)
+  for name in bad_names {
+    open_file(tab, name)
+    expect tab.is_visible(refusal) and tab.is_visible("Play") and tab.is_enabled("Redo")
+  }
+
+  expect saved_file(tab) == before
+  tab.click("Undo")
+  expect saved_file(tab) == good
+  for name in bad_names {
+    tab.click("Play")
+    expect not tab.is_visible(refusal)
+    open_file(tab, name)
+    expect tab.is_visible(refusal) and tab.is_visible("Pause") and tab.is_enabled("Redo")
+    tab.click("Pause")
+  }
+
+  open_file(tab, "half.film")
+  for _ in 0..2 {
+    tab.click("Play")
+    wait(50ms)
+    open_file(tab, "half.film")
+    open_file(tab, "good.film")
+    expect not tab.is_visible(refusal) and tab.is_visible("Play") and tab.is_disabled("Redo")
+    expect saved_file(tab) == good
+  }
+}
+
+test "an Open lets go of the tool, and can be undone" {
+  set_time_limit(120s)
+  tab = open_paused("Post")
+  other = Piece { world: World(2), heat: 7 }
+  tab.add_file("other.film", "", film_file.write(other))
+  tab.finger_down(canvas, 300.0, 150.0)
+  open_file(tab, "other.film")
+  tab.finger_move(canvas, 340.0, 150.0)
+  tab.finger_up()
+  expect tab.value("Heat") == "7" and saved_piece(tab) == other
+  tab.click("Undo")
+  expect tab.value("Heat") == "48" and saved_piece(tab).world.film.posts().size == 1
 }
