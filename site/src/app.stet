@@ -140,8 +140,10 @@ task find_gpu {
 
 // An address such as /?seed=7 always opens with the same film.
 fn first_seed() -> u32 {
-  u32.wrap(router.query("seed")?.to_int() else Random.below(1_000_000_000))
+  router.query("seed")?.to_int().map(seed => u32.wrap(seed)) else random_seed()
 }
+
+fn random_seed() -> u32 { u32(Random.below(1_000_000_000)) }
 
 task keep_time {
   var last_frame = await Window.next_frame(), unspent = step_ms / 4.0
@@ -159,8 +161,8 @@ task keep_time {
 }
 
 task work {
-  // There's only ever one world, so nothing that a person has made in it is thrown away.
-  claim World.new.calls.size <= 1
+  // There's only ever one studio, so nothing that a person has made in it is thrown away.
+  claim Studio.new.calls.size <= 1
 
   var studio = Studio(Piece { world: World(first_seed()) }, false)
   loop {
@@ -203,10 +205,17 @@ fn obey(edit studio: Studio, command: Command) {
     :play => studio.set_paused(false)
     :undo => studio.undo()
     :redo => studio.redo()
+    :new_film => start_afresh(edit studio)
     :save => return save(studio.piece)
   }
 
   show_change(studio)
+}
+
+// The first step counts the new film's flaws, so that the card has them at once.
+fn start_afresh(edit studio: Studio) {
+  studio.bring_in(Piece { world: World(random_seed()) }, false)
+  studio.step()
 }
 
 fn save(piece: Piece) {

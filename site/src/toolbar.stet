@@ -6,13 +6,13 @@ import widgets/menus
 import widgets/shortcuts
 import ./status { Status }
 
-pub type Command = pause | play | undo | redo | save
+pub type Command = pause | play | undo | redo | save | new_film
 
 // A film that can't be seen isn't to be changed.
 pub fn is_enabled(command: Command, status: Status, is_shown: Bool) -> Bool {
   match command {
     :save => true
-    :pause | :play => is_shown
+    :pause | :play | :new_film => is_shown
     :undo => is_shown and status.can_undo
     :redo => is_shown and status.can_redo
   }
@@ -24,11 +24,12 @@ pub const keys: List<shortcuts.Command<Command>> = [
 ]
 
 table face_of(command: Command) -> (Str, icons.Drawing) {
-  :pause => ("Pause", icons.pause)
-  :play  => ("Play", icons.play)
-  :undo  => ("Undo", icons.undo_2)
-  :redo  => ("Redo", icons.redo_2)
-  :save  => ("Save", icons.download)
+  :pause    => ("Pause", icons.pause)
+  :play     => ("Play", icons.play)
+  :undo     => ("Undo", icons.undo_2)
+  :redo     => ("Redo", icons.redo_2)
+  :save     => ("Save", icons.download)
+  :new_film => ("New film", icons.sparkles)
 }
 
 view Face(command: Command) {
@@ -58,7 +59,14 @@ pub view Toolbar(status: Status, is_shown: Bool, on.command: Command, on.open: F
         <Icon name={icons.ellipsis}/>
         "More"
       }
-      <menus.MenuItem on.click={on.command(:save)}><Face command={:save}/></menus.MenuItem>
+      for command in [Command.save, :new_film] {
+        <menus.MenuItem
+          disabled={not is_enabled(command, status, is_shown)}
+          on.click={on.command(command)}
+        >
+          <Face command={command}/>
+        </menus.MenuItem>
+      }
       <menus.MenuItem
         disabled={not is_shown}
         on.click={if @chooser is some(chooser) { await chooser.click() }}

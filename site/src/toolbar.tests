@@ -1,6 +1,7 @@
 import test_tabs { BrowserTab, TestColor, becomes_true, css, open_tab, role, wait }
 import ./app {
-  canvas, card, open_film, posts_in_row, open_unmarked, posts_among, stand_back, stroke,
+  canvas, card, counts_forks, open_film, posts_in_row, open_unmarked, posts_among, stand_back,
+  stroke,
 }
 
 import ./film_file
@@ -238,4 +239,24 @@ test "an Open lets go of the tool, and can be undone" {
   expect tab.value("Heat") == "7" and saved_piece(tab) == other
   tab.click("Undo")
   expect tab.value("Heat") == "48" and saved_piece(tab).world.film.posts().size == 1
+}
+
+test "New film plays a different film each time, at the opening heat, and can be undone" {
+  set_time_limit(120s)
+  tab = open_paused("Post")
+  stroke(tab, [(300.0, 150.0)])
+  tab.type("Heat", "160")
+  before = saved_piece(tab)
+  var golds = List.filled(1, before.world.film.gold)
+  for _ in 0..2 {
+    pick(tab, "New film")
+    expect counts_forks(tab) and card(tab)[2] == "0 pairs canceled" and tab.value("Heat") == "48"
+    tab.click("Pause")
+    film = saved_piece(tab).world.film
+    expect film.posts().is_empty() and not golds.has(film.gold)
+    golds.push(film.gold)
+  }
+
+  for _ in 0..2 { tab.click("Undo") }
+  expect saved_piece(tab) == before and card(tab)[0] == "Too hot to count"
 }
