@@ -206,6 +206,7 @@ fn obey(edit studio: Studio, command: Command) {
     :undo => studio.undo()
     :redo => studio.redo()
     :new_film => start_afresh(edit studio)
+    :picture => return take_picture(studio)
     :save => return save(studio.piece)
   }
 
@@ -222,11 +223,36 @@ fn save(piece: Piece) {
   Files.download(Files.from_bytes("oils.film", "application/octet-stream", film_file.write(piece)))
 }
 
+// Draws the last frame again, without the tool, on a canvas that the next frame won't draw over.
+fn take_picture(studio: Studio) {
+  canvas = @screen else return
+  sheet = document.create_element("canvas")
+  sheet.width = canvas.width
+  sheet.height = canvas.height
+  freshness: F32 = if studio.is_paused { 1 } else { 0 }
+  picture.draw(sheet, lens_of(canvas), studio.piece.world, none, controls.shows_marks, freshness)
+  download_picture(sheet)
+}
+
+action download_picture(sheet: HTMLCanvasElement) {
+  overlap if running
+
+  // The GPU isn't sent what was drawn until this event is over.
+  await sleep(1ms)
+  png = await sheet.blob("image/png") else return
+  Files.download(File([png], "oils.png", type: "image/png"))
+}
+
 action read_chosen(file: File) {
   queue if running
 
   @was_file_refused = false
-  contents = if Files.size(file) <= film_file.largest_size { await Files.read_bytes(file) } else { none }
+  contents = if Files.size(file) <= film_file.largest_size {
+    await Files.read_bytes(file)
+  } else {
+    none
+  }
+
   if contents is some(found) { @requests.push(:open(found)) } else { @was_file_refused = true }
 }
 
@@ -253,10 +279,14 @@ fn show_change(studio: Studio) {
 fn show(studio: Studio, freshness: F32) {
   canvas = @screen else return
   graphics.resize_to_display(canvas)
-  lens = Lens(F32(canvas.width) / F32(max(canvas.height, 1)))
+  lens = lens_of(canvas)
   @tally = Tally.of(studio.piece.world, lens)
   if @has_gpu != true { return }
   picture.draw(canvas, lens, studio.piece.world, studio.hand.dab, controls.shows_marks, freshness)
+}
+
+fn lens_of(canvas: HTMLCanvasElement) -> Lens {
+  Lens(F32(canvas.width) / F32(max(canvas.height, 1)))
 }
 
 fn ask_for(command: Command) {
@@ -294,7 +324,12 @@ view Page() {
     ></canvas>
     <Legend tally={@tally} is_set_to_melt={is_melting(@status.heat)}/>
     <Dock heat={@status.heat} on.heat={@requests.push(:set_heat(value))}/>
-    <Toolbar is_shown={@has_gpu == true} status={@status} on.command={ask_for(value)} on.open={read_chosen(value)}/>
+    <Toolbar
+      is_shown={@has_gpu == true}
+      status={@status}
+      on.command={ask_for(value)}
+      on.open={read_chosen(value)}
+    />
     <div class="notices" role="alert">
       if @was_file_refused { <p class="panel">"That isn't a saved film."</p> }
     </div>

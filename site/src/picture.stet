@@ -17,7 +17,7 @@ pub fn draw(
   canvas: HTMLCanvasElement,
   lens: Lens,
   world: World,
-  dab: Dab,
+  cursor: Dab?,
   shows_marks: Bool,
   freshness: F32,
 ) {
@@ -35,7 +35,7 @@ pub fn draw(
       post => lens.square(post, post_reach),
       (pixel, _) => fittings.post(from_center(pixel, post_reach), pixel_size),
     )
-    draw_cursor(edit pass, dab, lens, pixel_size)
+    if cursor is some(dab) { draw_cursor(edit pass, dab, lens, pixel_size) }
   })
 }
 

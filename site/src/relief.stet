@@ -24,7 +24,7 @@ pub type Relief { levels: Texture, grains: Texture }
 // of a stripe agree, and is short where they have no one direction. `steepness` is their mean size.
 pub data Spot { level: F32, slope: Vec2, grain: Vec2, steepness: F32, warmth: F32 }
 
-// With a `freshness` of 1, nothing is left of the last frame.
+// With a `freshness` of 1, nothing is left of the last frame, and with 0 that's drawn again.
 pub fn Relief.new(edit frame: Frame, film: Film, plate: Plate, freshness: F32) -> Relief {
   gold = gpu.Buffer.of(film.gold)
   levels = frame.render_to_persistent_texture(0, 915, 550, (edit pass, last_frame) => {

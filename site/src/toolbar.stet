@@ -6,13 +6,13 @@ import widgets/menus
 import widgets/shortcuts
 import ./status { Status }
 
-pub type Command = pause | play | undo | redo | save | new_film
+pub type Command = pause | play | undo | redo | save | new_film | picture
 
 // A film that can't be seen isn't to be changed.
 pub fn is_enabled(command: Command, status: Status, is_shown: Bool) -> Bool {
   match command {
     :save => true
-    :pause | :play | :new_film => is_shown
+    :pause | :play | :new_film | :picture => is_shown
     :undo => is_shown and status.can_undo
     :redo => is_shown and status.can_redo
   }
@@ -30,6 +30,7 @@ table face_of(command: Command) -> (Str, icons.Drawing) {
   :redo     => ("Redo", icons.redo_2)
   :save     => ("Save", icons.download)
   :new_film => ("New film", icons.sparkles)
+  :picture  => ("Picture", icons.camera)
 }
 
 view Face(command: Command) {
@@ -59,7 +60,7 @@ pub view Toolbar(status: Status, is_shown: Bool, on.command: Command, on.open: F
         <Icon name={icons.ellipsis}/>
         "More"
       }
-      for command in [Command.save, :new_film] {
+      for command in [Command.new_film, :picture, :save] {
         <menus.MenuItem
           disabled={not is_enabled(command, status, is_shown)}
           on.click={on.command(command)}

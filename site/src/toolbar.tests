@@ -1,7 +1,7 @@
 import test_tabs { BrowserTab, TestColor, becomes_true, css, open_tab, role, wait }
 import ./app {
-  canvas, card, counts_forks, open_film, posts_in_row, open_unmarked, posts_among, stand_back,
-  stroke,
+  canvas, card, counts_forks, look_at, open_film, posts_in_row, open_unmarked, posts_among,
+  stand_back, stroke,
 }
 
 import ./film_file
@@ -259,4 +259,44 @@ test "New film plays a different film each time, at the opening heat, and can be
 
   for _ in 0..2 { tab.click("Undo") }
   expect saved_piece(tab) == before and card(tab)[0] == "Too hot to count"
+}
+
+pub fn picture_from(tab: BrowserTab) -> List<u8> {
+  earlier = tab.downloads().size
+  tab.press_in("More", "enter")
+  tab.set_gpu_drawing(true)
+  tab.press_in(role(:menuitem, "Picture"), "enter")
+  tab.set_gpu_drawing(false)
+  expect becomes_true(2s, () => tab.downloads().size > earlier)
+  file = tab.downloads()[earlier]
+
+  // A blank picture would take only a few kilobytes.
+  expect file.name == "oils.png" and file.body[1..4] == "PNG" and file.body.size > 100_000
+  file.body
+}
+
+test "a picture is the window's size, and has the posts and any marks, but never the tool" {
+  set_time_limit(300s)
+  tab = open_unmarked("Comb")
+  wait(600ms)
+  _ = picture_from(tab)
+  tab.click("Pause")
+  plain = picture_from(tab)
+  expect plain.be32(16) == 610 and plain.be32(20) == 367
+
+  // The keys leave the tool in sight, where the pointer would leave the film for the menu.
+  tab.press_in(canvas, "right")
+  expect picture_from(tab) == plain
+  tab.set_gpu_drawing(true)
+  wait(40ms)
+  tab.set_gpu_drawing(false)
+  expect look_at(tab, 313, 183) == :white
+  tab.click("Marks")
+  expect picture_from(tab) != plain
+  tab.click("Marks")
+  tab.click("Post")
+  stroke(tab, [(300.0, 160.0)])
+  expect picture_from(tab) != plain
+  tab.click("Undo")
+  expect picture_from(tab) == plain
 }
