@@ -9,6 +9,7 @@ import ./controls { Dock }
 import ./film { Film }
 import ./film_file
 import ./hand { Hand }
+import ./keeper { Kept }
 import ./legend { Legend }
 import ./lens { Lens }
 import ./picture
@@ -33,6 +34,8 @@ const step_ms = 1000.0 / 60.0
 
 var screen: HTMLCanvasElement? = none
 var has_gpu: Bool? = none
+var is_loading = true
+live is_shown = @has_gpu == true and not @is_loading
 var tally: Tally? = none
 var status = Status {}
 var was_file_refused = false
@@ -120,9 +123,9 @@ fn lift_hand() {
   move_hand(out_of_sight, false)
 }
 
-// While there's no GPU the film can't be seen, so a move only lifts the tool off it.
+// While the film can't be seen, a move only lifts the tool off it.
 fn move_hand(to: Vec2, is_pressed: Bool) {
-  @requests.push(:move(controls.tool, to, is_pressed and @has_gpu == true))
+  @requests.push(:move(controls.tool, to, is_pressed and @is_shown))
 }
 
 // A browser may take its GPU away, as after a long sleep, and then have none for a while.
@@ -138,9 +141,14 @@ task find_gpu {
   }
 }
 
-// An address such as /?seed=7 always opens with the same film.
-fn first_seed() -> u32 {
-  router.query("seed")?.to_int().map(seed => u32.wrap(seed)) else random_seed()
+// An address such as /?seed=7 always opens with the same film, and leaves the kept one alone.
+fn first_film() -> Kept {
+  if router.query("seed")?.to_int() is some(seed) { return fresh_film(u32.wrap(seed)) }
+  await keeper.fetch() else fresh_film(random_seed())
+}
+
+fn fresh_film(seed: u32) -> Kept {
+  Kept { piece: Piece { world: World(seed) }, is_paused: false }
 }
 
 fn random_seed() -> u32 { u32(Random.below(1_000_000_000)) }
@@ -153,7 +161,7 @@ task keep_time {
     // A slow machine gets a slower world, since catching up would only make its frames later.
     unspent = min(unspent + now - last_frame, 1.75 * step_ms)
     last_frame = now
-    if @has_gpu != true or unspent < step_ms { continue }
+    if not @is_shown or unspent < step_ms { continue }
 
     unspent -= step_ms
     @requests.push(:tick)
@@ -164,11 +172,15 @@ task work {
   // There's only ever one studio, so nothing that a person has made in it is thrown away.
   claim Studio.new.calls.size <= 1
 
-  var studio = Studio(Piece { world: World(first_seed()) }, false)
+  Kept { piece, is_paused } = await first_film()
+  var studio = Studio(piece, is_paused)
+  @is_loading = false
+  show(studio, 1)
   loop {
     @status = Status.of(studio)
-    await until not @requests.is_empty()
+    await until not @requests.is_empty() or keeper.is_due
     for request in replace(edit @requests, []) { carry_out(edit studio, request) }
+    if keeper.is_due { keeper.keep(studio.piece, studio.is_paused) }
   }
 }
 
@@ -178,6 +190,7 @@ fn carry_out(edit studio: Studio, request: Request) {
       studio.choose(controls.tool, controls.paint)
       studio.rest_hand()
       studio.step()
+      keeper.note_frame(studio.is_paused)
 
       // A paused film is drawn just as it is, or it would go on blending for a few frames.
       show(studio, if studio.is_paused { 1 } else { calm_freshness })
@@ -215,7 +228,7 @@ fn obey(edit studio: Studio, command: Command) {
 
 // The first step counts the new film's flaws, so that the card has them at once.
 fn start_afresh(edit studio: Studio) {
-  studio.bring_in(Piece { world: World(random_seed()) }, false)
+  studio.bring_in(fresh_film(random_seed()).piece, false)
   studio.step()
 }
 
@@ -267,7 +280,10 @@ fn open(edit studio: Studio, contents: [u8]) {
 }
 
 // The person has ended an action, or has undone, redone, paused or played.
-fn note_change() { @was_file_refused = false }
+fn note_change() {
+  @was_file_refused = false
+  keeper.note_change()
+}
 
 fn show_change(studio: Studio) {
   // If the film was replaced under a tool, whatever was holding that has to press again.
@@ -290,7 +306,7 @@ fn lens_of(canvas: HTMLCanvasElement) -> Lens {
 }
 
 fn ask_for(command: Command) {
-  if toolbar.is_enabled(command, @status, @has_gpu == true) { @requests.push(:command(command)) }
+  if toolbar.is_enabled(command, @status, @is_shown) { @requests.push(:command(command)) }
 }
 
 view Page() {
@@ -325,13 +341,16 @@ view Page() {
     <Legend tally={@tally} is_set_to_melt={is_melting(@status.heat)}/>
     <Dock heat={@status.heat} on.heat={@requests.push(:set_heat(value))}/>
     <Toolbar
-      is_shown={@has_gpu == true}
+      is_shown={@is_shown}
       status={@status}
       on.command={ask_for(value)}
       on.open={read_chosen(value)}
     />
     <div class="notices" role="alert">
       if @was_file_refused { <p class="panel">"That isn't a saved film."</p> }
+      if keeper.has_failed {
+        <p class="panel">"This browser can't keep the film. Use Save."</p>
+      }
     </div>
     if @has_gpu == false {
       <p class="no-gpu">"This page needs a browser with WebGPU."</p>

@@ -1,0 +1,184 @@
+import test_tabs { BrowserTab, becomes_true, open_blank_tab, role, wait }
+import ./app { canvas, card, counts_forks, posts_among, stroke }
+import ./toolbar { pick, saved_file, saved_piece }
+import ./world
+
+with test_tabs
+
+const warning = "This browser can't keep the film. Use Save."
+
+fn open_home() -> BrowserTab {
+  tab = open_blank_tab()
+  tab.add_gpu()
+  tab.resize(610, 367)
+  go_to(tab, "/")
+  tab
+}
+
+// A few frames a second make these long waits quick.
+fn go_to(tab: BrowserTab, address: Str) {
+  tab.visit(address)
+  tab.set_gpu_drawing(false)
+  tab.set_frame_rate(10)
+  wait(300ms)
+}
+
+fn place_post(tab: BrowserTab, x: F64) {
+  tab.click("Post")
+  stroke(tab, [(x, 160.0)])
+}
+
+fn kept_by(tab: BrowserTab) -> Kept? { unpack((try tab.stored_file(key)).body) }
+
+fn kept_age(tab: BrowserTab) -> Int { kept_by(tab)?.piece.world.age else 0 }
+
+test "a paused film is there after a reload, and after a visit to a seed" {
+  set_time_limit(300s)
+  tab = open_home()
+  place_post(tab, 300.0)
+  tab.click("Pause")
+  wait(1s)
+  (file, counts) = (saved_file(tab), card(tab))
+  go_to(tab, "/")
+  expect tab.is_visible("Play") and tab.is_disabled("Undo") and tab.is_disabled("Redo")
+  expect saved_file(tab) == file and card(tab) == counts and counts_forks(tab)
+
+  go_to(tab, "/?seed=7")
+  expect tab.is_visible("Pause") and saved_piece(tab).world.film.posts().is_empty()
+  stroke(tab, [(100.0, 160.0), (400.0, 160.0)])
+  wait(10s)
+  go_to(tab, "/")
+  expect tab.is_visible("Play") and saved_file(tab) == file
+
+  tab.set_frame_rate(60)
+  wait(100ms)
+  tab.click("Marks")
+  expect posts_among(tab, [(300, 160)]).size == 1
+  pick(tab, "New film")
+  expect tab.is_visible("Pause") and card(tab)[2] == "0 pairs canceled"
+  expect posts_among(tab, [(300, 160)]).is_empty()
+  tab.click("Undo")
+  expect posts_among(tab, [(300, 160)]).size == 1
+}
+
+// Gives it a second, and then what's kept is just what's shown.
+fn expect_kept(tab: BrowserTab) {
+  wait(1s)
+  expect kept_by(tab) == Kept { piece: saved_piece(tab), is_paused: true }
+}
+
+test "the film is kept within a second of each kind of change" {
+  set_time_limit(300s)
+  tab = open_home()
+  tab.click("Pause")
+  expect_kept(tab)
+  tab.add_file("first.film", "", saved_file(tab))
+  for x in [300.0, 340.0, 380.0] { place_post(tab, x) }
+  expect_kept(tab)
+  for heat in 50..55 { tab.type("Heat", "{heat}") }
+  expect_kept(tab)
+  for button in ["Undo", "Redo"] {
+    tab.click(button)
+    expect_kept(tab)
+  }
+
+  toolbar.open_file(tab, "first.film")
+  expect_kept(tab)
+  tab.click("Play")
+  wait(1s)
+  expect kept_by(tab)?.is_paused == false
+  first = kept_by(tab)
+  pick(tab, "New film")
+  wait(1s)
+  expect kept_age(tab) <= 6 and kept_by(tab) != first
+}
+
+test "a film is kept every 5 seconds while it plays, and comes back playing" {
+  set_time_limit(300s)
+  tab = open_home()
+  for _ in 0..2 {
+    wait(5100ms)
+    expect kept_age(tab) > saved_piece(tab).world.age - 10
+  }
+
+  age = kept_age(tab)
+  go_to(tab, "/")
+  expect tab.is_visible("Pause") and age < saved_piece(tab).world.age <= age + 20
+}
+
+test "of two tabs the later to keep wins, and one that's paused or hidden keeps nothing new" {
+  set_time_limit(300s)
+  first = open_home()
+  first.click("Pause")
+  wait(1s)
+  second = open_home()
+  untouched = saved_file(first)
+  expect saved_file(second) == untouched
+  place_post(second, 300.0)
+  wait(6s)
+  expect_kept(second)
+  expect saved_file(first) == untouched
+
+  first.click("Play")
+  wait(1s)
+  expect kept_by(first)?.is_paused == false and second.is_visible("Play")
+  first.hide()
+  place_post(second, 340.0)
+  wait(6s)
+  expect_kept(second)
+  expect saved_piece(second).world.film.posts().size == 2
+}
+
+test "if what's kept can't be read, a fresh film starts" {
+  set_time_limit(300s)
+  tab = open_home()
+  place_post(tab, 300.0)
+  tab.click("Pause")
+  wait(1s)
+  good = (tab.stored_file(key) else panic("a paused film is kept")).body
+  for bad in [List<u8>(), good[..good.size / 2], [2] + good[1..]] {
+    tab.store_file(key, bad)
+    go_to(tab, "/")
+    expect tab.is_visible("Pause") and saved_piece(tab).world.film.posts().is_empty()
+    expect not tab.is_visible(warning)
+    tab.click("Pause")
+    expect_kept(tab)
+  }
+}
+
+test "the page says so while the browser can't keep the film, playing or paused" {
+  set_time_limit(300s)
+  tab = open_home()
+  tab.set_storage_full(true)
+  place_post(tab, 300.0)
+  wait(1s)
+  earlier = saved_piece(tab).world
+  expect tab.is_visible(warning) and earlier.film.posts().size == 1
+  wait(6s)
+  expect tab.is_visible(warning) and saved_piece(tab).world.age > earlier.age
+  if each(false, true) {
+    tab.click("Pause")
+    wait(1s)
+  }
+
+  tab.set_storage_full(false)
+  expect becomes_true(6s, () => not tab.is_visible(warning))
+  expect kept_by(tab)?.piece.world.film.posts() == earlier.film.posts()
+}
+
+test "with no GPU only Save works, and it saves the kept film, which isn't lost" {
+  set_time_limit(300s)
+  tab = test_tabs.open_tab("/")
+  kept = Kept { piece: Piece { world: world.blank(), heat: 7 }, is_paused: false }
+  tab.store_file(key, pack(kept.piece, kept.is_paused))
+  go_to(tab, "/")
+  expect saved_piece(tab) == kept.piece
+  tab.type("Heat", "160")
+  tab.press("ctrl+z")
+  stroke(tab, [(300.0, 160.0)])
+  wait(12s)
+  expect kept_by(tab) == kept and tab.value("Heat") == "160"
+  expect ["Pause", "Undo", "Redo"].all(button => tab.is_disabled(button))
+  tab.click("More")
+  expect ["Open", "Picture", "New film"].all(item => tab.is_disabled(role(:menuitem, item)))
+}
