@@ -1,7 +1,7 @@
-import test_tabs { BrowserTab, TestColor, becomes_true, css, open_tab, role, wait }
+import test_tabs { BrowserTab, TestColor, becomes_true, css, open_blank_tab, open_tab, role, wait }
 import ./app {
-  canvas, card, counts_forks, look_at, open_film, posts_in_row, open_unmarked, posts_among,
-  stand_back, stroke,
+  canvas, card, counts_forks, look_at, open_large_film, open_film, posts_in_row, open_unmarked,
+  posts_among, stand_back, stroke,
 }
 
 import ./film_file
@@ -299,4 +299,106 @@ test "a picture is the window's size, and has the posts and any marks, but never
   expect picture_from(tab) != plain
   tab.click("Undo")
   expect picture_from(tab) == plain
+}
+
+const usual_card: List<Text> = ["39 forks", "33 loose ends", "199 pairs canceled"]
+
+// These share one run, since the 30 seconds that each needs are slow to play.
+test "a film has the usual card after a pause, a save, a picture, and changes that are undone" {
+  set_time_limit(1200s)
+  tab = open_large_film()
+  wait(10s)
+  tab.click("Pause")
+  wait_save_and_take_picture(tab)
+  change_and_undo(tab)
+  tab.click("Play")
+  wait(20s)
+  expect card(tab) == usual_card
+  melt_undo_and_redo(tab)
+}
+
+fn wait_save_and_take_picture(tab: BrowserTab) {
+  (file, counts, picture) = (saved_file(tab), card(tab), picture_from(tab))
+  wait(1m)
+  expect picture_from(tab) == picture and card(tab) == counts and saved_file(tab) == file
+}
+
+fn change_and_undo(tab: BrowserTab) {
+  (untouched, counts) = (saved_piece(tab), card(tab))
+  tab.click("Post")
+  stroke(tab, [(300.0, 220.0), (600.0, 220.0)])
+  fenced = saved_piece(tab)
+  tab.click("Paint")
+  stroke(tab, [(300.0, 440.0), (600.0, 440.0)])
+  painted = saved_piece(tab)
+  expect fenced.world.film.posts().size > 10 and painted.world.film.gold != fenced.world.film.gold
+  for heat in [80, 120, 160] { tab.type("Heat", "{heat}") }
+  expect card(tab) == ["Too hot to count", counts[2]]
+
+  for earlier in [painted, fenced, untouched] {
+    tab.click("Undo")
+    expect tab.value("Heat") == "48" and card(tab) == counts and saved_piece(tab) == earlier
+  }
+
+  expect tab.is_disabled("Undo")
+}
+
+fn melt_undo_and_redo(tab: BrowserTab) {
+  tab.type("Heat", "160")
+  wait(4s)
+  tab.click("Pause")
+  melted = saved_file(tab)
+  tab.click("Undo")
+  expect tab.value("Heat") == "48" and card(tab) == usual_card and tab.is_visible("Play")
+  tab.click("Redo")
+  expect tab.value("Heat") == "160" and card(tab) == ["Too hot to count", "199 pairs canceled"]
+  expect saved_file(tab) == melted
+  tab.click("Undo")
+  tab.click("Post")
+  expect tab.is_enabled("Redo")
+  stroke(tab, [(300.0, 220.0)])
+  expect tab.is_disabled("Redo")
+}
+
+test "a saved film opens in another browser and window, and plays on just the same" {
+  set_time_limit(1200s)
+  first = open_large_film()
+  wait(10s)
+  for (tool, y) in [("Comb", 200.0), ("Paint", 300.0), ("Post", 400.0), ("Warm", 480.0)] {
+    first.click(tool)
+    stroke(first, if tool == "Post" { [(500.0, y)] } else { [(300.0, y), (400.0, y)] })
+  }
+
+  first.type("Heat", "60")
+  first.click("Pause")
+  saved = saved_piece(first)
+
+  second = open_blank_tab(browser: "phone")
+  second.add_gpu()
+  second.resize(390, 800)
+  second.visit("/?seed=1")
+  second.set_gpu_drawing(false)
+  second.add_file("oils.film", "", saved_file(first))
+  wait(100ms)
+  open_file(second, "oils.film")
+  expect second.is_visible("Play") and second.value("Heat") == "60"
+  expect card(second)[2] == card(first)[2]
+
+  for tab in [first, second] { tab.click("Play") }
+  wait(9900ms)
+  for tab in [first, second] { tab.click("Pause") }
+  end = saved.world.age + 600
+  expect played_until(end, saved_piece(first)) == played_until(end, saved_piece(second))
+
+  second.click("Undo")
+  own = saved_piece(second)
+  expect second.value("Heat") == "48"
+    and own == played_until(own.world.age, Piece { world: World(1) })
+}
+
+// Two tabs' frames aren't quite in step, so their films take the last few steps here.
+fn played_until(age: Int, take piece: Piece) -> Piece {
+  expect 0 <= age - piece.world.age < 20
+  while piece.world.age < age { piece.world.step(piece.heat) }
+  piece
 }
