@@ -60,14 +60,7 @@ pub view Toolbar(status: Status, is_shown: Bool, on.command: Command, on.open: F
         <Icon name={icons.ellipsis}/>
         "More"
       }
-      for command in [Command.new_film, :picture, :save] {
-        <menus.MenuItem
-          disabled={not is_enabled(command, status, is_shown)}
-          on.click={on.command(command)}
-        >
-          <Face command={command}/>
-        </menus.MenuItem>
-      }
+      <menus.MenuItem on.click={on.command(:save)}><Face command={:save}/></menus.MenuItem>
       <menus.MenuItem
         disabled={not is_shown}
         on.click={if @chooser is some(chooser) { await chooser.click() }}
@@ -75,6 +68,14 @@ pub view Toolbar(status: Status, is_shown: Bool, on.command: Command, on.open: F
         <Icon name={icons.folder_open}/>
         "Open"
       </menus.MenuItem>
+      for command in [Command.picture, :new_film] {
+        <menus.MenuItem
+          disabled={not is_enabled(command, status, is_shown)}
+          on.click={on.command(command)}
+        >
+          <Face command={command}/>
+        </menus.MenuItem>
+      }
     </menus.Menu>
     // This has to outlast the menu. A new key replaces it, so the same file can be chosen again.
     <input

@@ -402,3 +402,47 @@ fn played_until(age: Int, take piece: Piece) -> Piece {
   while piece.world.age < age { piece.world.step(piece.heat) }
   piece
 }
+
+test "the controls and the menu are on the screen and clear of the card and the dock" {
+  set_time_limit(300s)
+  tab = open_blank_tab()
+  tab.add_touch_screen()
+  tab.visit("/")
+  tab.click("Paint")
+  for (width, height) in [(280, 650), (320, 568), (390, 844), (568, 320), (1100, 680)] {
+    tab.resize(width, height)
+    boxes = tab.bounding_boxes(css(".legend, .dock, .toolbar > button"))
+    expect boxes.size == 6
+    for k, box in boxes { expect not boxes[..k].any(other => other.overlaps(box)) }
+    tab.tap("More")
+    for box in tab.bounding_boxes(css(".toolbar button")) {
+      expect box.x >= 0 and box.x + box.width <= F64(width) and box.width >= 44
+      expect box.y >= 0 and box.y + box.height <= F64(height) and box.height >= 40
+    }
+
+    tab.press("escape")
+  }
+}
+
+test "the controls are reached by Tab, and the touch that closes the menu uses no tool" {
+  set_time_limit(120s)
+  tab = open_paused("Post")
+  tab.type("Heat", "60")
+  tab.focus("Marks")
+  for button in ["Play", "Undo", "More"] {
+    tab.press("tab")
+    expect tab.is_focused(button)
+  }
+
+  tab.press("enter")
+  for item in ["Save", "Open", "Picture", "New film"] {
+    expect tab.is_focused(role(:menuitem, item))
+    tab.press("down")
+  }
+
+  tab.press("ctrl+z")
+  expect tab.value("Heat") == "48"
+  tab.finger_down(css("html"), 200.0, 180.0)
+  tab.finger_up()
+  expect tab.count(role(:menu)) == 0 and tab.is_disabled("Undo")
+}
