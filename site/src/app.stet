@@ -1,5 +1,6 @@
 // The page: it steps the world 60 times a second, and draws it.
 import browser
+import bytes
 import gpu
 import graphics
 import router
@@ -29,6 +30,17 @@ claim never uses World.step except [Studio.step]
 claim never uses World.touch except [Hand.move_to, Hand.rest]
 claim never uses Film.set_post except [World.touch]
 claim never uses Film.paint except [World.touch]
+
+// The studio has the only hand, and its film is replaced only by Undo, Redo, Open or New film.
+claim never uses Hand.move_to except [Studio.move_hand]
+claim never uses Hand.rest except [Studio.move_hand, Studio.rest_hand]
+claim never uses Studio.new except [work]
+claim never uses Studio.bring_in except [open, start_afresh]
+
+// A film that's brought in is a fresh one, or else comes whole from a saved or a kept one.
+claim never uses World.new except [first_film, start_afresh]
+claim never uses bytes.try_decode except [film_file.read]
+claim never uses film_file.read except [open, keeper.fetch]
 
 const step_ms = 1000.0 / 60.0
 

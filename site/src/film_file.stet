@@ -23,7 +23,7 @@ pub fn read(file: [u8]) -> Piece? {
 // No film plays for long enough to get near this. Counts that were made up could overflow.
 const largest_count = 1_000_000_000_000
 
-fn can_play_on(piece: Piece) -> Bool {
+pub fn can_play_on(piece: Piece) -> Bool {
   0 <= piece.world.age <= largest_count and 0 <= piece.world.marks.canceled_pairs <= largest_count
 }
 

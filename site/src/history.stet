@@ -31,15 +31,45 @@ pub spec fn History.has_recorded(self, before: T, earlier: History<T>) -> Bool {
 
 // Returns false, and does nothing, if there's nothing to undo.
 pub fn History.undo<T: Copy>(edit self, edit value: T) -> Bool {
+  claim result == not (old @done).is_empty()
+  claim if result {
+    @has_undone(value, old self, old value)
+  } else {
+    identical(self, old self) and identical(value, old value)
+  }
+
   before = @done.pop() else return false
   @undone.push(Undone { before, left: replace(edit value, before) })
   true
 }
 
+// The value is as it was before the last action, and what it was until now is the next to redo.
+pub spec fn History.has_undone(self, value: T, earlier: History<T>, left: T) -> Bool {
+  @done.size + 1 == earlier.done.size
+    and identical(value, earlier.done[@done.size])
+    and identical(@done[..], earlier.done[..@done.size])
+    and @undone.size == earlier.undone.size + 1
+    and identical(@undone[..earlier.undone.size], earlier.undone[..])
+    and identical(@undone[earlier.undone.size].before, value)
+    and identical(@undone[earlier.undone.size].left, left)
+}
+
 // Returns false, and does nothing, if there's nothing to redo.
 pub fn History.redo(edit self, edit value: T) -> Bool {
+  claim result == not (old @undone).is_empty()
+  claim if result {
+    @has_redone(value, old self)
+  } else {
+    identical(self, old self) and identical(value, old value)
+  }
+
   Undone { before, left } = @undone.pop() else return false
   @done.push(before)
   value = left
   true
+}
+
+// The last Undo is taken back: it would lead from this value and history to the earlier history.
+pub spec fn History.has_redone(self, value: T, earlier: History<T>) -> Bool {
+  not @done.is_empty() and earlier.has_undone(@done[@done.size - 1], self, value)
 }

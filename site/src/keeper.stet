@@ -79,3 +79,11 @@ fn unpack(contents: [u8]) -> Kept? {
   if flag > 1 { return none }
   Kept { piece: try film_file.read(contents[1..]), is_paused: flag == 1 }
 }
+
+pub proof fn comes_back(piece: Piece, is_paused: Bool) {
+  claim if film_file.can_play_on(piece) {
+    identical(unpack(pack(piece, is_paused)), some(Kept { piece, is_paused }))
+  }
+
+  film_file.reads_back(piece)
+}
