@@ -38,7 +38,6 @@ pub proof fn shows_change(piece: Piece, at: Int, byte: u8) {
 
   if at >= 4 {
     body = write(piece)[4..]
-    prove write(piece).with_item_at(at, byte)[4..] == body.with_item_at(at - 4, byte)
     crc.crc32_shows_change(0, body, at - 4, byte)
   }
 }
