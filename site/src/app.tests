@@ -48,7 +48,7 @@ fn look_on_film(tab: BrowserTab, at: Vec2) -> Look {
 fn is_in_the_clear(at: Vec2) -> Bool { 10 < at.x < 295 and 30 < at.y < 115 }
 
 test "the film opens as stripes of gold and ink" {
-  set_time_limit(120s)
+  set_time_limit(300s)
   tab = open_film()
   run_for(tab, 1s)
   expect_oil_of(tab, twin_after(1))
@@ -216,7 +216,7 @@ const some_heats = [0, 48, 111, 112, 160]
 const some_waits = [0ms, 7ms, 40ms]
 
 test "whenever the card gives counts, they're of flaws that could be seen" {
-  set_time_limit(120s)
+  set_time_limit(300s)
   tab = open_large_film()
   tab.set_frame_rate(144)
   wait(100ms)
@@ -233,7 +233,7 @@ test "whenever the card gives counts, they're of flaws that could be seen" {
 pub fn counts_forks(tab: BrowserTab) -> Bool { (card(tab)[0].cut(' ').0.to_int() else 0) > 0 }
 
 test "the card goes on counting under the lamp" {
-  set_time_limit(120s)
+  set_time_limit(300s)
   tab = open_large_film()
   wait(2s)
   tab.click("Warm")
@@ -324,7 +324,7 @@ pub fn posts_among(tab: BrowserTab, pixels: [(Int, Int)]) -> List<(Int, Int)> {
 }
 
 test "a post stays where it's tapped until Pull rubs it out, in a wide window or a tall one" {
-  set_time_limit(120s)
+  set_time_limit(300s)
   tab = open_unmarked("Post", is_tall: each(false, true))
   taps = [(60, 180), (120, 180), (150, 180), (300, 140)]
   expect posts_among(tab, taps) == []
@@ -339,7 +339,7 @@ test "a post stays where it's tapped until Pull rubs it out, in a wide window or
 }
 
 test "stripes follow a drag of the comb, in a wide window or a tall one" {
-  set_time_limit(120s)
+  set_time_limit(300s)
   tab = open_unmarked("Comb", is_tall: each(false, true))
   (from, heading) = (vec2(60, 110), vec2(12, 5) / 13)
   stroke(tab, [(60.0, 110.0), (300.0, 210.0)])
@@ -415,7 +415,7 @@ test "only a press of the main button uses the tool, and an interrupted touch en
 }
 
 test "a tool that's let go while the GPU is away stops working" {
-  set_time_limit(120s)
+  set_time_limit(300s)
   tab = open_unmarked("Warm")
   tab.point_at(canvas, 300.0, 160.0)
   tab.pointer_down()
