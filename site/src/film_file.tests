@@ -1,7 +1,8 @@
+import bytes { Bytes }
 import shading { vec2 }
 import ./cost { Heat }
 import ./tools { Dab, Tool }
-import ./world { World, blank, with_counts }
+import ./world { OldWorld, World, as_old, blank, with_counts }
 
 fn use_each_tool(edit world: World, y: F32) {
   for k, tool in [Tool.comb, :warm, :paint, :post] {
@@ -28,6 +29,35 @@ test "a film that's read back goes on exactly as the one that was saved" {
   }
 
   expect opened == saved
+}
+
+data OldPiece { world: OldWorld, heat: Heat }
+OldPiece is Bytes
+
+test "a film that was saved before there were sketches still opens" {
+  var world = World(7)
+  use_each_tool(edit world, 50)
+  world.step(48)
+  body = bytes.encode(OldPiece { world: as_old(world), heat: 60 })
+
+  // These are the size and the checksum of the file that the page wrote for this film back then.
+  var file = List<u8>()
+  file.put_be32(2_349_704_151)
+  file.extend(body)
+  expect file.size == 878_811 and read(file) == Piece { world, heat: 60 }
+}
+
+test "a film that's sketched all over reads back, and is well under 2 MB" {
+  var world = blank()
+  for k in 0..400 {
+    at = vec2(F32(k % 100) * 3, F32(k / 100) * 50 + 20)
+    world.touch(Dab { tool: :comb, at, is_on_paused_film: true })
+  }
+
+  world.touch(Dab { tool: :paint, at: vec2(50, 50) })
+  file = write(Piece { world })
+  expect read(file) == Piece { world }
+  expect file.size - write(Piece { world: blank() }).size < 300_000
 }
 
 test "a file that's cut short, added to or changed isn't a film" {

@@ -64,11 +64,15 @@ pub fn Plate.warm(edit self, center: Vec2, radius: F32) {
 pub fn Plate.comb(edit self, center: Vec2, heading: Vec2, radius: F32) {
   for cell in cells_within(center, radius) {
     offset = center_of(cell) - center
-    (along, across) = (offset.dot(heading), offset.cross(heading))
-    pressure = smoothstep(4, 1.5, along.abs()) * smoothstep(radius, radius - 4, across.abs())
-    groove = cos(across * tau / stripe_spacing) * max_lure
-    @lures[cell] = to_lure(mix(F32(@lures[cell]), groove, pressure))
+    groove = cos(offset.cross(heading) * tau / stripe_spacing) * max_lure
+    @lures[cell] = to_lure(mix(F32(@lures[cell]), groove, comb_pressure(offset, heading, radius)))
   }
+}
+
+// How hard the comb presses at this offset from its center, from 0 to 1.
+pub inline fn comb_pressure(offset: Vec2, heading: Vec2, radius: F32) -> F32 {
+  (along, across) = (offset.dot(heading), offset.cross(heading))
+  smoothstep(4, 1.5, along.abs()) * smoothstep(radius, radius - 4, across.abs())
 }
 
 fn to_lure(amount: F32) -> Lure { Lure(amount.round().to_int_clamped(-max_lure, max_lure)) }

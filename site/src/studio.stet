@@ -109,6 +109,7 @@ pub fn Studio.move_hand(edit self, to: Vec2, is_pressed: Bool) {
     @is_in_stroke = true
   }
 
+  @hand.dab.is_on_paused_film = @is_paused
   @hand.move_to(edit @piece.world, to, is_pressed)
 }
 

@@ -18,4 +18,10 @@ pub const most_gold = 61
 pub type Percent = Int where least_gold <= it <= most_gold
 
 // One touch of a tool. `heading` is the way that it's moving, and is 1 long.
-pub data Dab { tool: Tool, at: Vec2, heading: Vec2 = vec2(1, 0), paint: Percent = 41 }
+pub data Dab {
+  tool: Tool,
+  at: Vec2,
+  heading: Vec2 = vec2(1, 0),
+  paint: Percent = 41,
+  is_on_paused_film: Bool = false,
+}

@@ -7,6 +7,7 @@ import ./flaws { Finder }
 import ./lattice { Cell, cell_at, cell_count, cells_within, center_of, is_within, neighbor }
 import ./marks { Marks }
 import ./plate { Plate, coat_radius }
+import ./sketch { Sketch }
 import ./sweeper { Sweeper }
 import ./tools { Dab, Percent, Tool }
 import ./whole_cost
@@ -28,6 +29,7 @@ pub type World {
   sweeper: Sweeper,
   finder: Finder = Finder(),
   pub readonly age: Int = 0,
+  pub readonly sketch: Sketch = Sketch(),
 }
 
 pub World is Bytes
@@ -57,6 +59,9 @@ pub fn World.step(edit self, oven: Heat) {
   // Every swap is judged at this heat, so that rule holds outside the lamp's patch too.
   claim before Film.try_swap(_, plate, _, _, _) { identical(plate, heated) }
   claim @plate.oven == oven and @plate.has_cooled_from(old @plate)
+
+  // From here on, the oils themselves follow the grooves.
+  @sketch = Sketch()
 
   // If this waited for the next survey, a film that had just cooled would seem to have no flaws.
   has_crossed_melting = is_melting(oven) != is_melting(@plate.oven)
@@ -92,6 +97,11 @@ fn has_stripes(film: Film, plate: Plate, cell: Cell) -> Bool {
   not is_melting(plate.heat(cell)) and (mixture - half_full).abs() < capacity / 20
 }
 
+// The gold that a cell is drawn with, which is its own unless the sketch covers it.
+pub fn World.shown_gold(self, cell: Cell) -> Drops {
+  @sketch.trace(cell).shown_gold(@film.gold[cell], @plate.lure(cell))
+}
+
 pub fn World.touch(edit self, dab: Dab) {
   claim @differs_only_by(dab.tool, old self)
   claim @shows_dab(dab, old self)
@@ -100,7 +110,10 @@ pub fn World.touch(edit self, dab: Dab) {
     :paint => @paint(cells_within(dab.at, dab.tool.radius), dab.paint)
     :post => @place_post(dab.at)
     :pull => @pull_posts(cells_within(dab.at, dab.tool.radius))
-    :comb => @plate.comb(dab.at, dab.heading, dab.tool.radius)
+    :comb => {
+      @plate.comb(dab.at, dab.heading, dab.tool.radius)
+      if dab.is_on_paused_film { @sketch.comb(dab.at, dab.heading, dab.tool.radius) }
+    }
     :warm => @plate.warm(dab.at, dab.tool.radius)
   }
 }
@@ -161,6 +174,7 @@ fn World.paint(edit self, cells: [Cell], percent: Percent) {
   }
 
   for cell in cells { @film.paint(cell, Drops(capacity * percent / 100)) }
+  @sketch.paint(cells, percent)
 }
 
 // Does nothing off the film, or too near another post.

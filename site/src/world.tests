@@ -267,3 +267,18 @@ test "every share that can be painted finds a pattern with nothing to grow from"
 pub fn with_counts(age: Int, canceled_pairs: Int) -> World {
   World { ..blank(), age, marks: marks.with_pairs(canceled_pairs) }
 }
+
+// A World's fields from before it had a sketch.
+pub data OldWorld {
+  film: Film,
+  plate: Plate,
+  marks: Marks,
+  sweeper: Sweeper,
+  finder: Finder,
+  age: Int,
+}
+
+pub fn as_old(world: World) -> OldWorld {
+  World { film, plate, marks, sweeper, finder, age, .. } = world
+  OldWorld { film, plate, marks, sweeper, finder, age }
+}
