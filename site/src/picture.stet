@@ -23,7 +23,7 @@ pub fn draw(
 ) {
   var frame = Frame(canvas)
   pixel_size = lens.camera.size.y / F32(frame.height)
-  relief = Relief(edit frame, world.film, world.plate, freshness)
+  relief = Relief(edit frame, world, freshness)
 
   frame.render_to_screen(black, (edit pass) => {
     pass.camera = lens.camera

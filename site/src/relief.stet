@@ -3,9 +3,8 @@ import gpu
 import graphics { Frame, Texture }
 import shading { Rgba, Vec2, direction, rgba, saturate, sqrt, transparent, vec2 }
 import ./cost { Drops, half_full, max_heat }
-import ./film { Film }
-import ./lattice
-import ./plate { Plate }
+import ./lattice { cell_count }
+import ./world { World }
 
 // While the film plays, each frame is blended into the last by this much, which calms the shiver
 // of single swaps.
@@ -25,16 +24,16 @@ pub type Relief { levels: Texture, grains: Texture }
 pub data Spot { level: F32, slope: Vec2, grain: Vec2, steepness: F32, warmth: F32 }
 
 // With a `freshness` of 1, nothing is left of the last frame, and with 0 that's drawn again.
-pub fn Relief.new(edit frame: Frame, film: Film, plate: Plate, freshness: F32) -> Relief {
-  gold = gpu.Buffer.of(film.gold)
-  levels = frame.render_to_persistent_texture(0, 915, 550, (edit pass, last_frame) => {
-    pass.fill_with_alpha(:replace, pixel => {
-      last = if freshness < 1 { last_frame.sample(pixel.uv) } else { transparent }
-      last.mix(level_and_slope(gold, pixel.uv * lattice.size), max(freshness, 1 - last.a))
-    })
-  })
+pub fn Relief.new(edit frame: Frame, world: World, freshness: F32) -> Relief {
+  gold = gpu.Buffer.of(world.film.gold)
+  levels = if world.sketch.is_blank() {
+    draw_levels(edit frame, gold, gold, freshness)
+  } else {
+    shown = gpu.Buffer.of(List.filled_by(cell_count, cell => world.shown_gold(cell)))
+    draw_levels(edit frame, gold, shown, freshness)
+  }
 
-  warmth = gpu.Buffer.of(plate.warmth)
+  warmth = gpu.Buffer.of(world.plate.warmth)
   grains = frame.render_to_texture(305, 184, transparent, (edit pass) => {
     pass.fill_with_alpha(:replace, pixel => {
       heat = F32(warmth.items()[lattice.cell_at(pixel.uv * lattice.size)]) / max_heat
@@ -56,8 +55,23 @@ pub fn Relief.spot(self, at: Vec2) -> Spot {
   }
 }
 
+fn draw_levels(
+  edit frame: Frame,
+  gold: gpu.Buffer<Drops>,
+  shown: gpu.Buffer<Drops>,
+  freshness: F32,
+) -> Texture {
+  frame.render_to_persistent_texture(0, 915, 550, (edit pass, last_frame) => {
+    pass.fill_with_alpha(:replace, pixel => {
+      last = if freshness < 1 { last_frame.sample(pixel.uv) } else { transparent }
+      last.mix(level_and_slope(gold, shown, pixel.uv * lattice.size), max(freshness, 1 - last.a))
+    })
+  })
+}
+
 // Averages the nearby cells under a bell-shaped weight. The slope is that average's derivative.
-fn level_and_slope(gold: gpu.Buffer<Drops>, at: Vec2) -> Rgba {
+// Those that are over an edge give their own gold, or a sketch would show at the opposite one.
+fn level_and_slope(gold: gpu.Buffer<Drops>, shown: gpu.Buffer<Drops>, at: Vec2) -> Rgba {
   nearest = lattice.snapped(at)
   var sum = transparent, weights = transparent
   for row in -2..=2 {
@@ -67,13 +81,20 @@ fn level_and_slope(gold: gpu.Buffer<Drops>, at: Vec2) -> Rgba {
       rise = (center - at) * (2.5 * nearness.powi(4))
       weight = rgba(nearness.powi(5), rise.x, rise.y, 0)
       weights += weight
-      sum += weight * (F32(gold.items()[lattice.cell_at(center)]) / half_full - 1)
+      cell = lattice.cell_at(center)
+      drops = if is_over_edge(center) { gold.items()[cell] } else { shown.items()[cell] }
+      sum += weight * (F32(drops) / half_full - 1)
     }
   }
 
   level = sum.r / weights.r
   slope = (sum.gb() - weights.gb() * level) / weights.r
   rgba(level, slope.x, slope.y, 1)
+}
+
+// A cell that's right on the edge isn't over it, however its place was rounded.
+fn is_over_edge(center: Vec2) -> Bool {
+  not (-0.1 < center.x < lattice.size.x + 0.1 and -0.1 < center.y < lattice.size.y + 0.1)
 }
 
 fn grain_and_steepness(levels: Texture, uv: Vec2) -> Rgba {
