@@ -282,3 +282,10 @@ pub fn as_old(world: World) -> OldWorld {
   World { film, plate, marks, sweeper, finder, age, .. } = world
   OldWorld { film, plate, marks, sweeper, finder, age }
 }
+
+// A world with no sketch, whose oils really are as this one's are drawn.
+pub fn with_sketch_as_oil(world: World) -> World {
+  var real = blank()
+  for cell in 0..cell_count { real.film.paint(cell, world.shown_gold(cell)) }
+  real
+}
