@@ -20,6 +20,10 @@ pub fn Hand.move_to(edit self, edit world: World, to: Vec2, is_pressed: Bool) {
     dab.tool == (old @dab).tool and dab.paint == (old @dab).paint
   }
 
+  claim if old world.sketch.is_blank() and not (old @dab).is_on_paused_film {
+    world.sketch.is_blank()
+  }
+
   // Hovering or letting go changes nothing.
   claim if not is_pressed { identical(world, old world) }
 

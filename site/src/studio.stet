@@ -95,6 +95,7 @@ pub fn Studio.move_hand(edit self, to: Vec2, is_pressed: Bool) {
   claim @piece.world.differs_only_by(@hand.dab.tool, old @piece.world)
   claim @piece.heat == old @piece.heat and @is_paused == old @is_paused
   claim if not is_pressed { identical(@piece, old @piece) }
+  claim if not @is_paused and old @piece.world.sketch.is_blank() { @piece.world.sketch.is_blank() }
 
   // A press is one action, from its first dab until it's let go.
   claim @is_in_stroke == (is_pressed or old @is_in_stroke)

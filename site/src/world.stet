@@ -1,13 +1,13 @@
 // Everything that changes as time passes.
 import bytes { Bytes }
 import shading { Vec2 }
-import ./cost { Drops, Heat, capacity, half_full, max_heat }
+import ./cost { Drops, Heat, capacity, half_full, max_heat, max_lure }
 import ./film { Film }
 import ./flaws { Finder }
 import ./lattice { Cell, cell_at, cell_count, cells_within, center_of, is_within, neighbor }
 import ./marks { Marks }
 import ./plate { Plate, coat_radius }
-import ./sketch { Sketch }
+import ./sketch { Sketch, even_share, full_cover }
 import ./sweeper { Sweeper }
 import ./tools { Dab, Percent, Tool }
 import ./whole_cost
@@ -48,6 +48,7 @@ pub fn World.step(edit self, oven: Heat) {
   claim @film.total_gold() == old @film.total_gold() and @film.total_ink() == old @film.total_ink()
   claim @film.has_posts_of(old @film) and @plate.has_coats_of(old @plate)
   claim @film.has_mixtures_of(old @film)
+  claim @sketch.is_blank()
   claim if oven >= melting_heat { @marks.canceled_pairs == old @marks.canceled_pairs }
 
   // With the heat off and the lamp's warmth gone, the film's cost doesn't rise.
@@ -99,12 +100,30 @@ fn has_stripes(film: Film, plate: Plate, cell: Cell) -> Bool {
 
 // The gold that a cell is drawn with, which is its own unless the sketch covers it.
 pub fn World.shown_gold(self, cell: Cell) -> Drops {
+  spec trace = @sketch.trace(cell)
+  spec lure = Int(@plate.lure(cell))
+
+  claim if @sketch.is_blank() or trace.cover == 0 { result == @film.gold[cell] }
+
+  // Under the sketch, gold is drawn just where the plate attracts it, whatever the cell holds.
+  claim if trace.cover == full_cover and trace.share == even_share {
+    (result > half_full) == (lure > 0) and (result < half_full) == (lure < 0)
+  }
+
+  // No paint can turn the middle of a sketched stripe into the other oil.
+  claim if trace.cover == full_cover and lure.abs() > max_lure / 2 {
+    if lure > 0 { result > half_full } else { result < half_full }
+  }
+
   @sketch.trace(cell).shown_gold(@film.gold[cell], @plate.lure(cell))
 }
 
 pub fn World.touch(edit self, dab: Dab) {
   claim @differs_only_by(dab.tool, old self)
   claim @shows_dab(dab, old self)
+  claim if (old @sketch).is_blank() {
+    @sketch.is_blank() == not (dab.tool == :comb and dab.is_on_paused_film)
+  }
 
   match dab.tool {
     :paint => @paint(cells_within(dab.at, dab.tool.radius), dab.paint)
@@ -124,13 +143,16 @@ pub spec fn World.differs_only_by(self, tool: Tool, earlier: World) -> Bool {
     and @film.ties == earlier.film.ties
     and @plate.oven == earlier.plate.oven
     and (@plate.has_coats_of(earlier.plate) or tool is :post | :pull)
+    and (identical(@sketch, earlier.sketch) or tool is :comb | :paint)
     and every cell in 0..cell_count {
       (was_post, is_post) = (earlier.film.is_post[cell], @film.is_post[cell])
       added_warmth = Int(@plate.warmth[cell]) - earlier.plate.warmth[cell]
+      added_cover = Int(@sketch.trace(cell).cover) - earlier.sketch.trace(cell).cover
       (is_post == was_post or tool == (if is_post { :post } else { :pull }))
         and (@film.gold[cell] == earlier.film.gold[cell] or (tool == :paint and not is_post))
         and (added_warmth == 0 or (tool == :warm and added_warmth > 0))
         and (@plate.lure(cell) == earlier.plate.lure(cell) or tool == :comb)
+        and (added_cover == 0 or (tool == :comb and added_cover > 0))
     }
 }
 
@@ -157,6 +179,7 @@ spec fn World.is_same_at(self, cell: Cell, earlier: World) -> Bool {
     and @film.is_post[cell] == earlier.film.is_post[cell]
     and @plate.warmth[cell] == earlier.plate.warmth[cell]
     and @plate.lure(cell) == earlier.plate.lure(cell)
+    and @sketch.trace(cell) == earlier.sketch.trace(cell)
 }
 
 // The place is on the film, and no post is near enough for their coats to touch.
@@ -194,5 +217,33 @@ fn World.pull_posts(edit self, cells: [Cell]) {
     if not @film.is_post[cell] { continue }
     @film.set_post(cell, false)
     @plate.set_coat(cell, false)
+  }
+}
+
+// Only proofs use these two, since they can't call a function that edits.
+fn World.after_step(self, oven: Heat) -> World {
+  var world = self
+  world.step(oven)
+  world
+}
+
+fn World.after_dab(self, dab: Dab) -> World {
+  var world = self
+  world.touch(dab)
+  world
+}
+
+spec fn World.unsketched(self) -> World { World { ..self, sketch: Sketch() } }
+
+// A sketch is only a drawing. The film plays, and is combed, just as if there had been none.
+pub proof fn sketch_changes_nothing(world: World, dab: Dab, oven: Heat) {
+  claim if world.after_step(oven) returns sketched {
+    if world.unsketched().after_step(oven) returns plain { identical(sketched, plain) }
+  }
+
+  claim if dab.tool == :comb and world.after_dab(dab) returns sketched {
+    if world.unsketched().after_dab(Dab { ..dab, is_on_paused_film: false }) returns plain {
+      identical(sketched.unsketched(), plain)
+    }
   }
 }
