@@ -61,8 +61,8 @@ pub fn Plate.warm(edit self, center: Vec2, radius: F32) {
 }
 
 // Leaves short grooves that run along `heading`, a stripe apart, for the gold to fall into.
-pub fn Plate.comb(edit self, center: Vec2, heading: Vec2, radius: F32) {
-  for cell in cells_within(center, radius) {
+pub fn Plate.comb(edit self, cells: [Cell], center: Vec2, heading: Vec2, radius: F32) {
+  for cell in cells {
     offset = center_of(cell) - center
     groove = cos(offset.cross(heading) * tau / stripe_spacing) * max_lure
     @lures[cell] = to_lure(mix(F32(@lures[cell]), groove, comb_pressure(offset, heading, radius)))
@@ -73,6 +73,11 @@ pub fn Plate.comb(edit self, center: Vec2, heading: Vec2, radius: F32) {
 pub inline fn comb_pressure(offset: Vec2, heading: Vec2, radius: F32) -> F32 {
   (along, across) = (offset.dot(heading), offset.cross(heading))
   smoothstep(4, 1.5, along.abs()) * smoothstep(radius, radius - 4, across.abs())
+}
+
+// The comb is thin, so it misses most of the cells inside its rim.
+pub fn cells_under_comb(center: Vec2, heading: Vec2, radius: F32) -> List<Cell> {
+  cells_within(center, radius).filter(cell => comb_pressure(center_of(cell) - center, heading, radius) > 0)
 }
 
 fn to_lure(amount: F32) -> Lure { Lure(amount.round().to_int_clamped(-max_lure, max_lure)) }

@@ -3,7 +3,7 @@
 import bytes { Bytes }
 import shading { Vec2 }
 import ./cost { Drops, Lure, capacity, max_lure }
-import ./lattice { Cell, cell_count, cells_within, center_of }
+import ./lattice { Cell, cell_count, center_of }
 import ./plate { comb_pressure }
 import ./tools { Percent, least_gold, most_gold }
 
@@ -35,9 +35,9 @@ pub fn Sketch.trace(self, cell: Cell) -> Trace {
 
 // A cell is covered as firmly as any one dab has pressed it. If dabs added up, as their grooves do,
 // a stroke would have a hard edge.
-pub fn Sketch.comb(edit self, center: Vec2, heading: Vec2, radius: F32) {
+pub fn Sketch.comb(edit self, cells: [Cell], center: Vec2, heading: Vec2, radius: F32) {
   if @is_blank() { @traces = List.filled(cell_count, Trace {}) }
-  for cell in cells_within(center, radius) {
+  for cell in cells {
     pressure = comb_pressure(center_of(cell) - center, heading, radius)
     firmness = u8((pressure * full_cover).to_int_clamped(0, full_cover))
     Trace { cover, share } = @traces[cell]

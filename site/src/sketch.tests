@@ -1,6 +1,6 @@
 import shading { direction, vec2 }
 import ./cost { half_full, stripe_spacing }
-import ./lattice { cell_at, neighbor }
+import ./lattice { cell_at, cells_within, neighbor }
 import ./studio { Piece, Studio }
 import ./tools { Tool }
 import ./world { World }

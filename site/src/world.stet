@@ -6,7 +6,7 @@ import ./film { Film }
 import ./flaws { Finder }
 import ./lattice { Cell, cell_at, cell_count, cells_within, center_of, is_within, neighbor }
 import ./marks { Marks }
-import ./plate { Plate, coat_radius }
+import ./plate { Plate, cells_under_comb, coat_radius }
 import ./sketch { Sketch, even_share, full_cover }
 import ./sweeper { Sweeper }
 import ./tools { Dab, Percent, Tool }
@@ -130,8 +130,9 @@ pub fn World.touch(edit self, dab: Dab) {
     :post => @place_post(dab.at)
     :pull => @pull_posts(cells_within(dab.at, dab.tool.radius))
     :comb => {
-      @plate.comb(dab.at, dab.heading, dab.tool.radius)
-      if dab.is_on_paused_film { @sketch.comb(dab.at, dab.heading, dab.tool.radius) }
+      cells = cells_under_comb(dab.at, dab.heading, dab.tool.radius)
+      @plate.comb(cells, dab.at, dab.heading, dab.tool.radius)
+      if dab.is_on_paused_film { @sketch.comb(cells, dab.at, dab.heading, dab.tool.radius) }
     }
     :warm => @plate.warm(dab.at, dab.tool.radius)
   }
