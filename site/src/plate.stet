@@ -77,7 +77,8 @@ pub inline fn comb_pressure(offset: Vec2, heading: Vec2, radius: F32) -> F32 {
 
 // The comb is thin, so it misses most of the cells inside its rim.
 pub fn cells_under_comb(center: Vec2, heading: Vec2, radius: F32) -> List<Cell> {
-  cells_within(center, radius).filter(cell => comb_pressure(center_of(cell) - center, heading, radius) > 0)
+  cells_within(center, radius)
+    .filter(cell => comb_pressure(center_of(cell) - center, heading, radius) > 0)
 }
 
 fn to_lure(amount: F32) -> Lure { Lure(amount.round().to_int_clamped(-max_lure, max_lure)) }
