@@ -1,4 +1,4 @@
-import test_tabs { BrowserTab, becomes_true, open_blank_tab, role, wait }
+import test_tabs { BrowserTab, becomes_true, css, open_blank_tab, role, wait }
 import ./app { canvas, card, counts_forks, posts_among, stroke }
 import ./toolbar { pick, saved_file, saved_piece }
 import ./world
@@ -6,6 +6,7 @@ import ./world
 with test_tabs
 
 const warning = "This browser can't keep the film. Use Save."
+const notice = "Newer work is kept. Reload to see it, or Save this film."
 
 fn open_home() -> BrowserTab {
   tab = open_blank_tab()
@@ -127,6 +128,58 @@ test "of two tabs the later to keep wins, and one that's paused or hidden keeps 
   wait(6s)
   expect_kept(second)
   expect saved_piece(second).world.film.posts().size == 2
+}
+
+fn open_large_home() -> BrowserTab {
+  tab = open_home()
+  tab.resize(1100, 680)
+  tab
+}
+
+fn lay_fence(tab: BrowserTab) {
+  tab.click("Pause")
+  tab.click("Post")
+  stroke(tab, [(300.0, 300.0), (800.0, 300.0)])
+}
+
+fn post_count(tab: BrowserTab) -> Int { saved_piece(tab).world.film.posts().size }
+
+fn expect_paused_fence(tab: BrowserTab) {
+  expect tab.is_visible("Play") and post_count(tab) == 27 and not tab.is_visible(notice)
+}
+
+test "a forgotten tab keeps nothing over newer work, and says so, and can still be saved" {
+  set_time_limit(600s)
+  first = open_large_home()
+  wait(10s)
+  first.hide()
+  second = open_large_home()
+  lay_fence(second)
+  wait(3s)
+  second.close()
+
+  first.show()
+  wait(6s)
+  expect first.is_visible("Pause") and post_count(first) == 0 and first.is_visible(notice)
+  place_post(first, 550.0)
+  expect post_count(first) == 1
+  wait(3s)
+  expect first.texts(css(".notices p")) == [notice]
+  go_to(first, "/")
+  expect_paused_fence(first)
+}
+
+test "of two windows that only play, the first to be worked in shuts the other out" {
+  set_time_limit(900s)
+  tabs = [open_large_home(), open_large_home()]
+  for tab in tabs { tab.set_frame_rate(2) }
+  wait(20s)
+  expect not tabs.any(tab => tab.is_visible(notice))
+  worked = each(0, 1)
+  lay_fence(tabs[worked])
+  wait(6s)
+  expect tabs[1 - worked].is_visible(notice) and not tabs[worked].is_visible(notice)
+  expect_paused_fence(open_large_home())
 }
 
 test "if what's kept can't be read, a fresh film starts" {
