@@ -1,3 +1,4 @@
+import random
 import test_tabs { BrowserTab, becomes_true, css, open_blank_tab, role, wait }
 import ./app { canvas, card, counts_forks, posts_among, stroke }
 import ./toolbar { pick, saved_file, saved_piece }
@@ -180,6 +181,67 @@ test "of two windows that only play, the first to be worked in shuts the other o
   wait(6s)
   expect tabs[1 - worked].is_visible(notice) and not tabs[worked].is_visible(notice)
   expect_paused_fence(open_large_home())
+}
+
+type Deed = set_heat | place_post | undo_or_redo | pause_or_play | leave_alone | hide | reload
+
+// What work changes, and playing doesn't.
+data Work { heat: Int = 48, posts: List<Int> = [], is_paused: Bool = false }
+
+fn work_in(piece: Piece, is_paused: Bool) -> Work {
+  Work { heat: piece.heat, posts: piece.world.film.posts().map(post => Int(post)), is_paused }
+}
+
+// Returns whether it was work.
+fn act(tab: BrowserTab, deed: Deed, turn: Int) -> Bool {
+  match deed {
+    :set_heat => tab.type("Heat", "{50 + turn}")
+    :place_post => place_post(tab, 240.0 + F64(turn) * 10)
+    :undo_or_redo => {
+      button = if tab.is_enabled("Redo") { "Redo" } else { "Undo" }
+      if tab.is_disabled(button) { return false }
+      tab.click(button)
+    }
+    :pause_or_play => tab.click(if tab.is_visible("Play") { "Play" } else { "Pause" })
+    :leave_alone => wait(5s)
+    :hide => {
+      tab.hide()
+      wait(5s)
+      tab.show()
+    }
+    :reload => go_to(tab, "/")
+  }
+
+  deed is not (:leave_alone | :hide | :reload)
+}
+
+test "whatever three pages do, work is kept or said not to be, and none is lost to an old page" {
+  set_time_limit(900s)
+  var rng = random.new(each(1, 2)), latest = Work {}, is_old = [false; 3]
+  tabs = [open_home(), open_home(), open_home()]
+  for turn in 0..30 {
+    for tab in tabs { tab.set_frame_rate(2) }
+    (k, deed) = (rng.below(3), Deed.all[rng.below(Deed.all.size)])
+    was_work = act(tabs[k], deed, turn)
+    wait(1s)
+    is_paused = tabs[k].is_visible("Play")
+    if deed == :reload {
+      is_old[k] = false
+      expect work_in(saved_piece(tabs[k]), is_paused) == latest
+    } else if is_old[k] {
+      would_have_kept = was_work or (deed == :leave_alone and not is_paused)
+      if would_have_kept { expect tabs[k].is_visible(notice) }
+    } else if was_work {
+      latest = work_in(saved_piece(tabs[k]), is_paused)
+      for other in 0..3 { is_old[other] = other != k }
+    }
+
+    expect (kept_by(tabs[k]).map(kept => work_in(kept.piece, kept.is_paused)) else Work {})
+      == latest
+    for other in 0..3 {
+      expect is_old[other] or tabs[other].count(css(".notices p")) == 0
+    }
+  }
 }
 
 test "if what's kept can't be read, a fresh film starts" {

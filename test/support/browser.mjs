@@ -17,12 +17,37 @@ const flags = [
   "--use-angle=swiftshader", "--use-webgpu-adapter=swiftshader",
 ];
 
-// This runs before each page. Nothing is drawn, since a software GPU would slow the page to a
-// crawl, and a file that's saved is left in `window.saved`.
+// This runs before each page. Frames are few and nothing is drawn, since a software GPU would fall
+// far behind. A file that's saved is left in `window.saved`.
 function prepare() {
+  const { requestAnimationFrame } = window;
+  window.requestAnimationFrame = frame => setTimeout(() => requestAnimationFrame(frame), 250);
   GPURenderPassEncoder.prototype.draw = () => {};
   HTMLAnchorElement.prototype.click = () => {};
   URL.createObjectURL = file => (window.saved = file, "blob:saved");
+}
+
+// To pass as `before`. While `window.held` is a list, each use of storage waits in it until it's
+// called, or until `window.release()`.
+export function slow_storage() {
+  const { set } = Object.getOwnPropertyDescriptor(IDBRequest.prototype, "onsuccess");
+  Object.defineProperty(IDBOpenDBRequest.prototype, "onsuccess", {
+    set(go_on) { set.call(this, () => window.held ? window.held.push(go_on) : go_on()); },
+  });
+  window.release = () => {
+    const held = window.held;
+    window.held = null;
+    for (const go_on of held) go_on();
+  };
+}
+
+// To pass as `before`. Reading what's kept fails until `window.can_read` is set.
+export function failing_reads() {
+  const { get } = IDBObjectStore.prototype;
+  IDBObjectStore.prototype.get = function (key) {
+    if (!window.can_read) throw new DOMException("It can't be read.", "NotReadableError");
+    return get.call(this, key);
+  };
 }
 
 // Runs one test in a browser of its own, which has nothing kept.
