@@ -42,6 +42,9 @@ claim never uses World.new except [first_film, start_afresh]
 claim never uses bytes.try_decode except [film_file.read]
 claim never uses film_file.read except [open, keeper.fetch]
 
+// There's one way to replace the kept film, and it first looks for work that this page never had.
+claim never uses Storage.set_file except [keeper.write]
+
 const step_ms = 1000.0 / 60.0
 
 var screen: HTMLCanvasElement? = none
@@ -192,7 +195,9 @@ task work {
     @status = Status.of(studio)
     await until not @requests.is_empty() or keeper.is_due
     for request in replace(edit @requests, []) { carry_out(edit studio, request) }
-    if keeper.is_due { keeper.keep(studio.piece, studio.is_paused) }
+    if keeper.is_due {
+      keeper.keep(studio.piece, studio.is_paused, studio.is_in_stroke)
+    }
   }
 }
 
@@ -294,7 +299,7 @@ fn open(edit studio: Studio, contents: [u8]) {
 // The person has ended an action, or has undone, redone, paused or played.
 fn note_change() {
   @was_file_refused = false
-  keeper.note_change()
+  keeper.note_work()
 }
 
 fn show_change(studio: Studio) {
@@ -362,6 +367,9 @@ view Page() {
       if @was_file_refused { <p class="panel">"That isn't a saved film."</p> }
       if keeper.has_failed {
         <p class="panel">"This browser can't keep the film. Use Save."</p>
+      }
+      if keeper.is_outdated {
+        <p class="panel">"Newer work is kept. Reload to see it, or Save this film."</p>
       }
     </div>
     if @has_gpu == false {

@@ -1,13 +1,26 @@
 // Keeps the film in the browser. It's one file: a byte for whether it was paused, and a saved film.
+//
+// The file's name is a *stamp*. New work gets a new stamp, and playing on keeps the same one. So a
+// page can tell whether what's kept has work that it never had.
+import browser
+import codec
 import worker
 import ./film_file
 import ./studio { Piece }
 
 const key = "film"
+
+// The stamp is kept here as well, for when the browser can't hand over the file.
+const spare_stamp_key = "stamp"
+
 const period = 5s
 
 // This leaves time to keep the next change within a second, and keeps a slider's drag smooth.
 const rest = 400ms
+
+// The stamp of a film that has only played. A film that was kept before there were stamps has it
+// too.
+const no_work = "film"
 
 pub data Kept { piece: Piece, is_paused: Bool }
 
@@ -15,9 +28,16 @@ pub var has_failed = false
 
 // Nothing is kept until `fetch` has looked at what's there. If the browser couldn't read that, it
 // may be a good film all the same, so it's `sparing` that until the person does something.
-type Mode = off | sparing | on
+// Once it finds work that this page never had, it's `outdated` for good.
+type Mode = off | sparing | on | outdated
 
 var mode = Mode.off
+pub live is_outdated = @mode == :outdated
+
+// The stamps of all the work that this page has had, with the latest last.
+var stamps: List<Text> = [no_work]
+var has_unstamped_work = false
+
 var has_been_shown = false
 var is_wanted = false
 var kept_at = Clock.monotonic()
@@ -26,7 +46,9 @@ var kept_at = Clock.monotonic()
 pub live is_due = @is_wanted and @mode == :on and @has_been_shown and not keep.running
 
 pub fn fetch() -> Kept? {
-  contents = match await Storage.get_file(key) {
+  stored = await Storage.get_file(key)
+  @stamps.push(stamp_of(stored))
+  contents = match stored {
     :found(file) => await Files.read_bytes(file)
     :missing => some(List<u8>())
     :failed(_) => none
@@ -37,27 +59,62 @@ pub fn fetch() -> Kept? {
   unpack(try contents)
 }
 
-pub fn note_change() {
-  @is_wanted = true
+fn stamp_of(stored: Storage.get_file) -> Text {
+  match stored {
+    :found(file) => Files.name(file)
+    :missing => no_work
+    :failed(_) => Storage.get(:local, spare_stamp_key) else no_work
+  }
+}
+
+pub fn note_work() {
+  (@is_wanted, @has_unstamped_work) = (true, true)
   if @mode == :sparing { @mode = :on }
 }
 
-// This goes by frames, so that a hidden tab doesn't keep its film over another tab's.
+// This goes by frames, since a hidden tab has none, and has nothing new to keep.
 pub fn note_frame(is_paused: Bool) {
   @has_been_shown = true
   if not is_paused and Clock.monotonic() - @kept_at >= period { @is_wanted = true }
 }
 
-pub action keep(piece: Piece, is_paused: Bool) {
+// A stroke that isn't over is work too.
+pub action keep(piece: Piece, is_paused: Bool, is_in_stroke: Bool) {
   queue if running
 
-  (@is_wanted, @kept_at) = (false, Clock.monotonic())
+  if @has_unstamped_work or is_in_stroke { @stamps.push(codec.hex(Random.bytes(16))) }
+  (@is_wanted, @has_unstamped_work, @kept_at) = (false, false, Clock.monotonic())
 
   // Packing takes as long as several steps, so it's only done here if there's no worker to be had.
   contents = await worker.run(() => pack(piece, is_paused)) else pack(piece, is_paused)
-  file = Files.from_bytes(key, "application/octet-stream", contents)
-  @has_failed = not await Storage.set_file(key, file)
+  await write(contents)
   await sleep(rest)
+}
+
+// The lock stops another page from keeping its work between this one's look and its write.
+fn write(contents: [u8]) {
+  _ = await navigator.locks.request(key, _ => await look_and_write(contents)) catch _ {
+    @has_failed = true
+  }
+}
+
+fn look_and_write(contents: [u8]) {
+  claim before Storage.set_file(_, _) { last has_had_kept_work() returned true }
+
+  if not await has_had_kept_work() {
+    (@mode, @has_failed) = (:outdated, false)
+    return
+  }
+
+  stamp = @stamps[@stamps.size - 1]
+  _ = Storage.set(:local, spare_stamp_key, stamp)
+  file = Files.from_bytes(stamp, "application/octet-stream", contents)
+  @has_failed = not await Storage.set_file(key, file)
+}
+
+fn has_had_kept_work() -> Bool {
+  stamp = stamp_of(await Storage.get_file(key))
+  @stamps.has(stamp)
 }
 
 task try_again {

@@ -108,7 +108,7 @@ test "a film is kept every 5 seconds while it plays, and comes back playing" {
   expect tab.is_visible("Pause") and age < saved_piece(tab).world.age <= age + 20
 }
 
-test "of two tabs the later to keep wins, and one that's paused or hidden keeps nothing new" {
+test "a second tab opens with the first's film, and neither changes the other's" {
   set_time_limit(300s)
   first = open_home()
   first.click("Pause")
@@ -123,7 +123,8 @@ test "of two tabs the later to keep wins, and one that's paused or hidden keeps 
 
   first.click("Play")
   wait(1s)
-  expect kept_by(first)?.is_paused == false and second.is_visible("Play")
+  expect kept_by(first)?.is_paused == true and second.is_visible("Play")
+  expect first.is_visible("Pause") and first.is_visible(notice)
   first.hide()
   place_post(second, 340.0)
   wait(6s)

@@ -1,4 +1,5 @@
 // Drives the built site in a real Chromium, in real time, for what a page test's browser can't do.
+import assert from "node:assert/strict";
 import { spawn, spawnSync } from "node:child_process";
 import { existsSync, mkdtempSync, readFileSync, rmSync } from "node:fs";
 import { createServer } from "node:http";
@@ -7,6 +8,8 @@ import { extname, join } from "node:path";
 import { setTimeout as sleep } from "node:timers/promises";
 
 export { sleep };
+
+export const notice = "Newer work is kept. Reload to see it, or Save this film.";
 
 const chromium = process.env.CHROME_PATH ?? process.env.CHROME ??
   ["chromium", "google-chrome"].find(name => !spawnSync(name, ["--version"]).error);
@@ -72,6 +75,13 @@ export async function eventually(condition) {
   for (const end = Date.now() + 60_000; !await condition(); await sleep(50)) {
     if (Date.now() > end) throw new Error(`never true: ${condition}`);
   }
+}
+
+// The next visit is paused, with the film that `save` gave this hash for.
+export async function expect_kept(browser, file) {
+  const tab = await browser.open("/");
+  assert(await tab.offers("Play"), "the next visit isn't paused");
+  assert.equal(await tab.save(), file);
 }
 
 class Browser {
