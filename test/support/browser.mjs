@@ -93,6 +93,9 @@ class Browser {
     .listen(0, "127.0.0.1");
   #answers = [];
 
+  // While this is set, only the page and its first script are sent. Other requests get no answer.
+  is_stalled = false;
+
   constructor() {
     let unread = "";
     this.#process.stdio[4].setEncoding("utf8").on("data", data => {
@@ -106,6 +109,7 @@ class Browser {
 
   #serve(request, response) {
     const path = request.url.split("?")[0];
+    if (this.is_stalled && !/^\/($|assets\/main)/.test(path)) return;
     const file = join(process.env.SITE, path === "/" ? "index.html" : path);
     if (!existsSync(file)) return response.writeHead(404).end();
     response.setHeader("content-type", extname(file) === ".js" ? "text/javascript" : "text/html");
@@ -169,6 +173,8 @@ class Tab {
     await this.send("Page.navigate", { url: this.browser.origin + address });
     await eventually(async () => await this.offers("Pause") || await this.offers("Play"));
   }
+
+  close() { return this.send("Page.close"); }
 
   notices() {
     return this.run(() => [...document.querySelectorAll(".notices p")].map(p => p.textContent));
