@@ -298,3 +298,39 @@ test "with no GPU only Save works, and it saves the kept film, which isn't lost"
   tab.click("More")
   expect ["Open", "Picture", "New film"].all(item => tab.is_disabled(role(:menuitem, item)))
 }
+
+test "work that has waited 5 seconds for a GPU gets the warning, until it's kept" {
+  set_time_limit(300s)
+  tab = open_blank_tab()
+  tab.add_gpu()
+  tab.resize(610, 367)
+  tab.visit("/")
+  tab.set_gpu_drawing(false)
+  tab.lose_gpu(missing_for: 13s)
+  wait(6s)
+  expect not tab.is_visible(warning)
+
+  // More work doesn't put the warning off.
+  for heat in 50..57 {
+    tab.type("Heat", "{heat}")
+    wait(700ms)
+  }
+
+  expect not tab.is_visible(warning)
+  wait(200ms)
+  expect tab.is_visible(warning) and kept_by(tab) is none
+  expect becomes_true(5s, () => not tab.is_visible(warning)) and kept_by(tab)?.piece.heat == 56
+}
+
+test "work that goes on and on gets no warning while it's being kept" {
+  set_time_limit(300s)
+  tab = open_home()
+  tab.click("Pause")
+  for heat in 50..85 {
+    tab.type("Heat", "{heat}")
+    wait(200ms)
+    expect not tab.is_visible(warning)
+  }
+
+  expect_kept(tab)
+}
