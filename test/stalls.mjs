@@ -60,3 +60,12 @@ for (const [cause, hold_up] of Object.entries(holdups)) {
     await expect_kept(browser, fenced);
   });
 }
+
+await test("a first read that's held up gets the warning too", async browser => {
+  const tab = await browser.open("/?seed=7", { before: slow_storage });
+  await tab.send("Page.addScriptToEvaluateOnNewDocument", { source: "window.held = [];" });
+  await tab.send("Page.navigate", { url: browser.origin });
+  await eventually(async () => (await tab.notices()).includes(warning));
+  await tab.run(() => window.release());
+  await eventually(async () => await tab.offers("Pause") && (await tab.notices()).length === 0);
+});

@@ -18,6 +18,11 @@ const period = 5s
 // This leaves time to keep the next change within a second, and keeps a slider's drag smooth.
 const rest = 400ms
 
+// This leaves time to pack the film here instead, and still keep it within 2 seconds.
+const longest_packing = 1s
+
+const longest_holdup = 5s
+
 // The stamp of a film that has only played. A film that was kept before there were stamps has it
 // too.
 const no_work = "film"
@@ -27,9 +32,9 @@ pub data Kept { piece: Piece, is_paused: Bool }
 pub var has_failed = false
 
 // Nothing is kept until `fetch` has looked at what's there. If the browser couldn't read that, it
-// may be a good film all the same, so it's `sparing` that until the person does something.
-// Once it finds work that this page never had, it's `outdated` for good.
-type Mode = off | sparing | on | outdated
+// may be a good film all the same, so it's `sparing` that until the person does something. Once it
+// finds work that this page never had, it's `outdated` for good.
+type Mode = off | fetching | sparing | on | outdated
 
 var mode = Mode.off
 pub live is_outdated = @mode == :outdated
@@ -41,11 +46,17 @@ var has_unstamped_work = false
 var has_been_shown = false
 var is_wanted = false
 var kept_at = Clock.monotonic()
+var has_worker = false
+
+// Whether a try at keeping has begun since the last one that succeeded.
+var is_unfinished = false
+var times_kept = 0
 
 // A film that has never been seen mustn't replace the kept one.
 pub live is_due = @is_wanted and @mode == :on and @has_been_shown and not keep.running
 
 pub fn fetch() -> Kept? {
+  @mode = :fetching
   stored = await Storage.get_file(key)
   @stamps.push(stamp_of(stored))
   contents = match stored {
@@ -83,12 +94,35 @@ pub action keep(piece: Piece, is_paused: Bool, is_in_stroke: Bool) {
   queue if running
 
   if @has_unstamped_work or is_in_stroke { @stamps.push(codec.hex(Random.bytes(16))) }
-  (@is_wanted, @has_unstamped_work, @kept_at) = (false, false, Clock.monotonic())
+  (@is_wanted, @has_unstamped_work) = (false, false)
+  (@is_unfinished, @kept_at) = (true, Clock.monotonic())
 
   // Packing takes as long as several steps, so it's only done here if there's no worker to be had.
-  contents = await worker.run(() => pack(piece, is_paused)) else pack(piece, is_paused)
+  contents = await pack_in_worker(piece, is_paused) else pack(piece, is_paused)
   await write(contents)
   await sleep(rest)
+}
+
+fn pack_in_worker(piece: Piece, is_paused: Bool) -> List<u8>? {
+  if not @has_worker { return none }
+  contents = await race(
+    () => await worker.run(() => pack(piece, is_paused)),
+    () => {
+      await sleep(longest_packing)
+      none
+    },
+  )
+
+  @has_worker = contents is not none
+  contents
+}
+
+// The worker's script may be slow to arrive, or never do, so only this waits for it.
+task find_worker {
+  run while @mode == :on and not @has_worker
+
+  while await worker.run(() => true) is none { await sleep(period) }
+  @has_worker = true
 }
 
 // The lock stops another page from keeping its work between this one's look and its write.
@@ -110,11 +144,21 @@ fn look_and_write(contents: [u8]) {
   _ = Storage.set(:local, spare_stamp_key, stamp)
   file = Files.from_bytes(stamp, "application/octet-stream", contents)
   @has_failed = not await Storage.set_file(key, file)
+  if not @has_failed { (@is_unfinished, @times_kept) = (false, @times_kept + 1) }
 }
 
 fn has_had_kept_work() -> Bool {
   stamp = stamp_of(await Storage.get_file(key))
   @stamps.has(stamp)
+}
+
+// This doesn't ask what keeping is waiting for, so it covers any cause.
+task warn_of_holdup {
+  run while @mode == :fetching or (@mode == :on and (@is_wanted or @is_unfinished))
+  restart on @times_kept
+
+  await sleep(longest_holdup)
+  @has_failed = true
 }
 
 task try_again {
