@@ -184,6 +184,22 @@ test "of two windows that only play, the first to be worked in shuts the other o
   expect_paused_fence(open_large_home())
 }
 
+test "a seed that isn't a small whole number neither shows nor replaces the kept film" {
+  set_time_limit(600s)
+  tab = open_large_home()
+  lay_fence(tab)
+  wait(2s)
+  for seed in ["tiger", "7.5", "99999999999999999999", ""] {
+    go_to(tab, "/?seed={seed}")
+    expect tab.is_visible("Pause") and post_count(tab) == 0
+    pick(tab, "New film")
+    tab.click("Pause")
+    wait(2s)
+    go_to(tab, "/")
+    expect_paused_fence(tab)
+  }
+}
+
 type Deed = set_heat | place_post | undo_or_redo | pause_or_play | leave_alone | hide | reload
 
 // What work changes, and playing doesn't.
