@@ -45,6 +45,9 @@ claim never uses film_file.read except [open, keeper.fetch]
 // There's one way to replace the kept film, and it first looks for work that this page never had.
 claim never uses Storage.set_file except [keeper.write]
 
+// An address with a seed, whatever that is, never has the kept film. Nothing is kept without it.
+claim before keeper.fetch() { router.query("seed") returned none }
+
 const step_ms = 1000.0 / 60.0
 
 var screen: HTMLCanvasElement? = none
