@@ -1,6 +1,7 @@
 // The page: it steps the world 60 times a second, and draws it.
 import browser
 import bytes
+import crc
 import gpu
 import graphics
 import router
@@ -161,8 +162,13 @@ task find_gpu {
 
 // An address such as /?seed=7 always opens with the same film, and leaves the kept one alone.
 fn first_film() -> Kept {
-  if router.query("seed")?.to_int() is some(seed) { return fresh_film(u32.wrap(seed)) }
+  if router.query("seed") is some(text) { return fresh_film(seed_of(text)) }
   await keeper.fetch() else fresh_film(random_seed())
+}
+
+// A whole number is its own seed, and any other text goes by its checksum.
+fn seed_of(text: Str) -> u32 {
+  if text.to_int() is some(number) { u32.wrap(number) } else { crc.crc32(0, text) }
 }
 
 fn fresh_film(seed: u32) -> Kept {
