@@ -49,3 +49,45 @@ await test("a finger that rests and then drags lays its whole fence", async brow
   assert.deepEqual(await tab.run(() => window.menus), [false]);
   assert.equal(rested, await drag(() => {}));
 });
+
+function hold(tab, holder, type, y) {
+  if (holder !== "touch") return tab.mouse(type, 160, y, { pointerType: holder });
+  return tab.send("Input.dispatchTouchEvent", {
+    type: { mousePressed: "touchStart", mouseMoved: "touchMove", mouseReleased: "touchEnd" }[type],
+    touchPoints: type === "mouseReleased" ? [] : [{ x: 160, y }],
+  });
+}
+
+// Drags through these heights, and undoes it. Text among them is a call for the menu, from that
+// type of pointer.
+async function film_after(tab, holder, [first, ...path]) {
+  await hold(tab, holder, "mousePressed", first);
+  for (const step of path) {
+    if (typeof step === "number") await hold(tab, holder, "mouseMoved", step);
+    else await tab.run(pointerType => document.querySelector("canvas").dispatchEvent(
+      new PointerEvent("contextmenu", { pointerType, bubbles: true, cancelable: true }),
+    ), step);
+  }
+
+  await hold(tab, holder, "mouseReleased", path.findLast(step => typeof step === "number"));
+  const file = await tab.save();
+  await tab.click("Undo");
+  return file;
+}
+
+// A keyboard's call has no type of pointer, or in Chromium has a mouse's.
+await test("only a mouse or a key opens the menu, and that alone ends a stroke", async browser => {
+  const tab = await open_phone(browser);
+  for (const [holder, tool] of [["touch", "Comb"], ["pen", "Paint"], ["mouse", "Post"]]) {
+    await tab.click(tool);
+    const half = await film_after(tab, holder, [200, 270]);
+    const whole = await film_after(tab, holder, [200, 270, 340]);
+    assert.notEqual(half, whole);
+    for (const caller of new Set([holder, "mouse", ""])) {
+      const opens = caller === "mouse" || caller === "";
+      const film = await film_after(tab, holder, [200, 270, caller, 340]);
+      assert(film === (opens ? half : whole), `held by ${holder}, and called by "${caller}"`);
+      assert.equal(await tab.run(() => window.menus.pop()), opens);
+    }
+  }
+});
