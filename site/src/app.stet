@@ -93,6 +93,13 @@ fn is_held(event: PointerEvent) -> Bool {
   browser.event_of(event.handle)?.as<browser.MouseEvent>() is some(mouse) and mouse.buttons % 2 == 1
 }
 
+// A finger or a pen that rests on the film is using its tool, and isn't asking for the menu.
+fn refuse_long_press(event: PointerEvent) {
+  if not event.touch and not event.pen { return }
+  event.prevent_default()
+  event.stop_propagation()
+}
+
 fn press_key(event: KeyEvent) {
   if event.alt or event.ctrl or event.meta { return }
   if event.key == " " {
@@ -350,6 +357,7 @@ view Page() {
       aria-label="A film of gold and ink oils, settling into stripes and dots."
       aria-describedby="keys"
       on.mount={@screen = element}
+      on.contextmenu={refuse_long_press(event)}
       on.pointerdown={
         lift_hand()
         follow(event, event.button == 0)
