@@ -743,3 +743,39 @@ test "each seed always opens the same film, and no other's, and a whole number's
     expect film_at(tab, "/?seed={text}") == World(u32(seed))
   }
 }
+
+// Drags the tool along each of these rows of a large window.
+fn stroke_rows(tab: BrowserTab, tool: Str, rows: [F64]) {
+  tab.click(tool)
+  for y in rows { stroke(tab, [(100.0, y), (1000.0, y)]) }
+}
+
+test "no flaws are marked among dots, where posts have been pulled" {
+  set_time_limit(1200s)
+  tab = open_large_film()
+  wait(10s)
+  tab.click("Pause")
+  rows = [180.0, 280.0, 380.0, 480.0]
+  stroke_rows(tab, "Post", rows)
+  tab.click("Paint")
+  tab.type("Share of gold", each("59", "41"))
+  zigzag = List.filled_by(18, k => (F64((k + 1) / 2 % 2) * 1099, F64(k / 2) * 84))
+  stroke(tab, [(550.0, 340.0)] + zigzag)
+  tab.click("Play")
+  wait(5s)
+  no_flaws: List<Text> = ["0 forks", "0 loose ends", "163 pairs canceled"]
+  expect card(tab) == no_flaws
+  stroke_rows(tab, "Pull", rows)
+  wait(1s)
+  expect card(tab) == no_flaws
+
+  // The rest of the time is quicker to play without the page.
+  var pulled = toolbar.saved_piece(tab).world
+  expect pulled.film.posts().is_empty()
+  for _ in 0..30 * 60 {
+    pulled.step(gentle_heat)
+    expect pulled.marks.all.is_empty() and pulled.marks.ripples.is_empty()
+  }
+
+  expect card_for(pulled.marks) == no_flaws
+}
