@@ -93,6 +93,19 @@ fn World.survey(edit self) {
 
 // Only stripes have forks and loose ends.
 fn has_stripes(film: Film, plate: Plate, cell: Cell) -> Bool {
+  // A place that has one kind of paint all around it goes by that, whatever it holds itself.
+  claim if every side in 0..6 {
+    not (capacity * 45 / 100 < film.mixture(neighbor(cell, side)) < capacity * 55 / 100)
+  } {
+    not result
+  }
+
+  claim if every side in 0..6 {
+    capacity * 46 / 100 <= film.mixture(neighbor(cell, side)) <= capacity * 54 / 100
+  } {
+    result == not is_melting(plate.heat(cell))
+  }
+
   // Paint can't get under a post, so a post goes by the cell beside it.
   mixture = film.mixture(if film.is_post[cell] { neighbor(cell, 0) } else { cell })
   not is_melting(plate.heat(cell)) and (mixture - half_full).abs() < capacity / 20

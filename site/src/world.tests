@@ -182,6 +182,43 @@ test "paint hides flaws from 45% down and from 55% up, and heat does from 112 up
   }
 }
 
+type Chore = post(Column, Row) | pull(Column, Row) | paint(Percent)
+
+// These places are on both sides of the left and right edges, where posts can even be neighbors.
+fn by_the_edge(column: Column, row: Row) -> Vec2 {
+  center_of(cell_at(vec2(F32(column / 4) - 3, 50 + F32(row / 4) * 0.866)))
+}
+
+test "flaws are hidden just as if there had been no posts, whenever they came and went" (
+  chores: List<Chore>,
+) {
+  var world = blank(), is_for_dots = false
+  patch = cells_within(vec2(0, 51), 12) + cells_within(vec2(306, 51), 12)
+  for chore in chores {
+    match chore {
+      :post(column, row) => world.place_post(by_the_edge(column, row))
+      :pull(column, row) => world.pull_posts(cells_within(by_the_edge(column, row), 9))
+      :paint(share) => {
+        world.paint(patch, share)
+        is_for_dots = share <= 45 or share >= 55
+      }
+    }
+
+    for cell in cells_within(vec2(0, 51), 6) + cells_within(vec2(306, 51), 6) {
+      expect has_stripes(world.film, world.plate, cell) == not is_for_dots
+    }
+  }
+}
+
+test "a dab of paint hides flaws right up to its rim, and no further" (x: u8, y: u8) {
+  var world = blank()
+  at = middle + vec2(F32(x), F32(y)) / 256
+  world.touch(Dab { tool: :paint, at, paint: 41 })
+  for cell in cells_within(at, 20) {
+    expect has_stripes(world.film, world.plate, cell) == not is_near(center_of(cell), at, 17)
+  }
+}
+
 test "a stripe doesn't seem to fork around the ink that's trapped under a post" {
   var world = blank()
   for cell in 0..cell_count {
