@@ -107,9 +107,22 @@ fn has_stripes(film: Film, plate: Plate, cell: Cell) -> Bool {
   }
 
   // Paint can't get under a post, so a post goes by the cell beside it.
-  mixture = film.mixture(if film.is_post[cell] { neighbor(cell, 0) } else { cell })
-  not is_melting(plate.heat(cell)) and (mixture - half_full).abs() < capacity / 20
+  place = if film.is_post[cell] { neighbor(cell, 0) } else { cell }
+  not is_melting(plate.heat(cell)) and is_in_even_patch(film, place)
 }
+
+// A pulled post leaves a cell that missed the paint, so an odd one out goes by its neighbors. It
+// may have one like it, since two posts can touch across the film's edge.
+fn is_in_even_patch(film: Film, cell: Cell) -> Bool {
+  var even_neighbors = 0
+  for side in 0..6 {
+    if is_even(film.mixture(neighbor(cell, side))) { even_neighbors += 1 }
+  }
+
+  if is_even(film.mixture(cell)) { even_neighbors > 1 } else { even_neighbors >= 5 }
+}
+
+fn is_even(mixture: Int) -> Bool { (mixture - half_full).abs() < capacity / 20 }
 
 // The gold that a cell is drawn with, which is its own unless the sketch covers it.
 pub fn World.shown_gold(self, cell: Cell) -> Drops {

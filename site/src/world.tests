@@ -176,7 +176,7 @@ test "paint hides flaws from 45% down and from 55% up, and heat does from 112 up
   var world = blank()
   cell = cell_at(middle)
   for share in least_gold..=most_gold {
-    world.paint([cell], Percent(share))
+    world.paint(cells_within(middle, 3), Percent(share))
     expect has_stripes(world.film, Plate(111), cell) == (45 < share < 55)
     expect not has_stripes(world.film, Plate(112), cell)
   }
