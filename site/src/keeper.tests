@@ -184,6 +184,20 @@ test "of two windows that only play, the first to be worked in shuts the other o
   expect_paused_fence(open_large_home())
 }
 
+test "a stroke that's kept before it's over shuts another page out too" {
+  set_time_limit(300s)
+  (other, held) = (open_home(), open_home())
+  for tab in [other, held] { tab.set_frame_rate(2) }
+  other.hide()
+  held.click("Post")
+  held.finger_down(canvas, 300.0, 160.0)
+  wait(6s)
+  held.close()
+  other.show()
+  wait(1s)
+  expect other.is_visible(notice) and kept_by(other)?.piece.world.film.posts().size == 1
+}
+
 test "a seed that isn't a small whole number neither shows nor replaces the kept film" {
   set_time_limit(600s)
   tab = open_large_home()
