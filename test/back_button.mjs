@@ -11,6 +11,7 @@ for (const state of ["playing", "paused"]) {
     await tab.visit("/?seed=7");
     await tab.visit("/");
     if (state === "paused") await tab.click("Play");
+    await tab.click("Pause");
     await tab.lay_fence();
     const fenced = await tab.save();
     await sleep(3000);

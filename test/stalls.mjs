@@ -8,6 +8,7 @@ const warning = "This browser can't keep the film. Use Save.";
 await test("work is kept within 2 seconds on a stalled connection", async browser => {
   browser.is_stalled = true;
   const tab = await browser.open("/");
+  await tab.click("Pause");
   await tab.lay_fence();
   const fenced = await tab.save();
   await sleep(2000);
@@ -29,6 +30,7 @@ await test("a worker packs the film, and if it stops answering the page does", a
   });
   await eventually(() => tab.run(() => window.jobs >= 2));
   await tab.run(() => { window.is_deaf = true; });
+  await tab.click("Pause");
   await tab.lay_fence();
   const fenced = await tab.save();
   await sleep(3000);
@@ -49,6 +51,7 @@ for (const [cause, hold_up] of Object.entries(holdups)) {
   await test(`${cause} gets the warning, until the work is kept`, async browser => {
     const tab = await browser.open("/", { before: slow_storage });
     await tab.run(hold_up);
+    await tab.click("Pause");
     await tab.lay_fence();
     const fenced = await tab.save();
     await sleep(6000);

@@ -4,42 +4,14 @@ import ./cost { Heat }
 import ./flaws { Kind }
 import ./lattice { cells_within, center_of }
 import ./marks { Mark, Marks }
-import ./toolbar
 import ./tools { Tool }
 import ./world { gentle_heat }
+import ./page_helpers {
+  Look, Shape, canvas, card, counts_forks, look_at, open_page, open_unmarked, posts_among,
+  posts_in_row, saved_piece, stand_back, stroke, wait_and_draw,
+}
 
 with test_tabs
-
-pub const canvas = css("canvas")
-
-// The window is this size so that a cell is two pixels wide.
-pub fn open_film(is_tall: Bool = false) -> BrowserTab {
-  tab = open_blank_tab()
-  tab.add_gpu()
-  if is_tall { tab.resize(367, 610) } else { tab.resize(610, 367) }
-  tab.visit("/?seed=1")
-  tab
-}
-
-// Drawing is slow in a test, so only the last few frames are drawn.
-pub fn run_for(tab: BrowserTab, time: Duration) {
-  tab.set_gpu_drawing(false)
-  wait(time)
-  tab.set_gpu_drawing(true)
-  wait(170ms)
-}
-
-pub type Look = gold | ink | mint | pink | white | other
-
-pub fn look_at(tab: BrowserTab, x: Int, y: Int) -> Look {
-  // This asks for the pixel's center, since its corner may round to the pixel before.
-  color = tab.color_at(canvas, F64(x) + 0.5, F64(y) + 0.5)
-  if min(color.r, min(color.g, color.b)) > 190 { return :white }
-  if color.g > 170 and Int(color.g) > Int(color.r) + 80 { return :mint }
-  if color.b > 160 and Int(color.r) > Int(color.g) + 70 { return :pink }
-  if color.r > 130 and Int(color.r) > Int(color.b) + 20 { return :gold }
-  if color.r < 80 and color.b < 140 and color.b > color.r { :ink } else { :other }
-}
 
 fn look_on_film(tab: BrowserTab, at: Vec2) -> Look {
   look_at(tab, (at.x * 2).to_int_clamped(), (at.y * 2).to_int_clamped())
@@ -50,8 +22,8 @@ fn is_in_the_clear(at: Vec2) -> Bool { 10 < at.x < 295 and 30 < at.y < 115 }
 
 test "the film opens as stripes of gold and ink" {
   set_time_limit(300s)
-  tab = open_film()
-  run_for(tab, 1s)
+  tab = open_page("/?seed=1", :small)
+  wait_and_draw(tab, 1s)
   expect_oil_of(tab, twin_after(1))
   expect not tab.is_visible("This page needs a browser with WebGPU.")
 }
@@ -60,11 +32,11 @@ test "a browser with no GPU is told so" {
   expect open_tab("/").is_visible("This page needs a browser with WebGPU.")
 }
 
-// The steps that the page takes in a `run_for` of 1, 2 or 3 seconds. Its first frame only starts
-// the clock, and a test's frames aren't quite a step apart.
+// The steps that the page takes in a `wait_and_draw` of 1, 2 or 3 seconds. Its first frame only
+// starts the clock, and a test's frames aren't quite a step apart.
 const steps_in = [69, 129, 188]
 
-// The same world as the page's, after as many steps as `run_for` gives it.
+// The same world as the page's, after as many steps as `wait_and_draw` gives it.
 fn twin_after(seconds: u8, oven: Heat = gentle_heat) -> World {
   var twin = World(1)
   for _ in 0..steps_in[seconds - 1] { twin.step(oven) }
@@ -73,8 +45,8 @@ fn twin_after(seconds: u8, oven: Heat = gentle_heat) -> World {
 
 test "forks and loose ends are marked where they are, and counted, and flash as they cancel" {
   set_time_limit(300s)
-  tab = open_film()
-  run_for(tab, 3s)
+  tab = open_page("/?seed=1", :small)
+  wait_and_draw(tab, 3s)
   marks = twin_after(3).marks
   for (kind, look) in [(Kind.fork, Look.mint), (Kind.loose_end, Look.pink)] {
     shown = plain_marks(marks).filter(mark => mark.kind == kind)
@@ -95,8 +67,8 @@ fn plain_marks(marks: Marks) -> List<Mark> {
     .filter(mark => marks.ripples.all(ripple => (ripple.at - mark.at).length() > 11))
 }
 
-// What the card should say in the window that `open_film` opens.
-pub fn card_for(marks: Marks) -> List<Text> {
+// What the card should say in the small window.
+fn card_for(marks: Marks) -> List<Text> {
   in_view = marks.all.filter(mark => mark.state == :present and Lens(610.0 / 367).shows(mark.at))
   forks = in_view.count(mark => mark.kind == :fork)
   ["{forks} forks", "{in_view.size - forks} loose ends", "{marks.canceled_pairs} pairs canceled"]
@@ -104,10 +76,10 @@ pub fn card_for(marks: Marks) -> List<Text> {
 
 test "with the slider at off, the film goes just as one with no heat does" {
   set_time_limit(300s)
-  tab = open_film()
+  tab = open_page("/?seed=1", :small)
   tab.type("Heat", "0")
   expect tab.is_visible("Heat: off")
-  run_for(tab, 2s)
+  wait_and_draw(tab, 2s)
   expect card(tab) == card_for(twin_after(2, oven: 0).marks)
 
   // Even one degree would have shown.
@@ -138,8 +110,7 @@ fn press_with(tab: BrowserTab, tool: Str, x: F64) {
 
 test "each tool shows where it's used" {
   set_time_limit(300s)
-  tab = open_film()
-  tab.set_gpu_drawing(false)
+  tab = open_page("/?seed=1", :small)
   tab.click("Marks")
   press_with(tab, "Post", 100.0)
   tab.click("Paint")
@@ -149,7 +120,7 @@ test "each tool shows where it's used" {
   press_with(tab, "Warm", 380.0)
   tab.click("Comb")
   tab.point_at(canvas, 520.0, 160.0)
-  run_for(tab, 20ms)
+  wait_and_draw(tab, 20ms)
   expect look_at(tab, 100, 160) == :white
 
   // Stripes would be about half gold.
@@ -158,17 +129,6 @@ test "each tool shows where it's used" {
   for x in 372..388 { expect tab.color_at(canvas, F64(x), 160.0).r > 180 }
   expect look_at(tab, 520, 160) == :white and look_at(tab, 520, 175) == :white
 }
-
-pub fn open_large_film() -> BrowserTab {
-  tab = open_blank_tab()
-  tab.add_gpu()
-  tab.resize(1100, 680)
-  tab.visit("/?seed=7")
-  tab.set_gpu_drawing(false)
-  tab
-}
-
-pub fn card(tab: BrowserTab) -> List<Text> { tab.texts(css(".legend li")) }
 
 // Whether the card gives a number above zero for the forks, the loose ends and the pairs.
 fn counts_flaws(tab: BrowserTab) -> Bool {
@@ -180,7 +140,7 @@ fn counts_flaws(tab: BrowserTab) -> Bool {
 
 test "a melting film is too hot to count, and its flaws aren't canceled" {
   set_time_limit(600s)
-  tab = open_large_film()
+  tab = open_page("/?seed=7", :large)
   wait(30s)
   expect card(tab) == ["39 forks", "33 loose ends", "199 pairs canceled"]
   tab.type("Heat", "112")
@@ -205,7 +165,7 @@ test "a melting film is too hot to count, and its flaws aren't canceled" {
 
 test "the card doesn't call the film perfect as the slider comes down from melting" {
   set_time_limit(120s)
-  tab = open_large_film()
+  tab = open_page("/?seed=7", :large)
   tab.type("Heat", "112")
   wait(100ms)
   tab.type("Heat", "48")
@@ -218,7 +178,7 @@ const some_waits = [0ms, 7ms, 40ms]
 
 test "whenever the card gives counts, they're of flaws that could be seen" {
   set_time_limit(300s)
-  tab = open_large_film()
+  tab = open_page("/?seed=7", :large)
   tab.set_frame_rate(144)
   wait(100ms)
   var rng = random.new(1)
@@ -231,11 +191,9 @@ test "whenever the card gives counts, they're of flaws that could be seen" {
   }
 }
 
-pub fn counts_forks(tab: BrowserTab) -> Bool { (card(tab)[0].cut(' ').0.to_int() else 0) > 0 }
-
 test "the card goes on counting under the lamp" {
   set_time_limit(300s)
-  tab = open_large_film()
+  tab = open_page("/?seed=7", :large)
   wait(2s)
   tab.click("Warm")
   tab.point_at(canvas, 550.0, 340.0)
@@ -279,54 +237,20 @@ fn expect_dots(tab: BrowserTab, y: Int, dot: Look, background: Look) {
 
 test "both ends of the paint slider make dots" {
   set_time_limit(600s)
-  tab = open_large_film()
+  tab = open_page("/?seed=7", :large)
   wait(2s)
   tab.click("Paint")
   expect tab.value("Share of gold") == "41"
   ends = [paint_with_end(tab, "min", 220.0), paint_with_end(tab, "max", 440.0)]
-  run_for(tab, 10s)
+  wait_and_draw(tab, 10s)
   expect_dots(tab, 220, :gold, :ink)
   expect_dots(tab, 440, :ink, :gold)
   expect ends == ["39", "61"]
 }
 
-// A film with no marks or flashes on it, so that only posts and the tool look white.
-pub fn open_unmarked(tool: Str, is_tall: Bool = false) -> BrowserTab {
-  tab = open_film(is_tall: is_tall)
-  tab.set_gpu_drawing(false)
-  tab.click("Marks")
-  tab.click(tool)
-  tab
-}
-
-// Presses at the first of these pixels, drags through the rest, and lets go.
-pub fn stroke(tab: BrowserTab, pixels: [(F64, F64)]) {
-  for k, (x, y) in pixels {
-    tab.point_at(canvas, x, y)
-    if k == 0 { tab.pointer_down() }
-    wait(50ms)
-  }
-
-  tab.pointer_up()
-}
-
-// Takes the pointer off the film, and draws a few frames.
-pub fn stand_back(tab: BrowserTab) {
-  tab.hover("Marks")
-  tab.set_gpu_drawing(true)
-  wait(50ms)
-  tab.set_gpu_drawing(false)
-}
-
-// Those of these pixels that are on a post.
-pub fn posts_among(tab: BrowserTab, pixels: [(Int, Int)]) -> List<(Int, Int)> {
-  stand_back(tab)
-  pixels.filter(((x, y)) => look_at(tab, x, y) == :white)
-}
-
 test "a post stays where it's tapped until Pull rubs it out, in a wide window or a tall one" {
   set_time_limit(300s)
-  tab = open_unmarked("Post", is_tall: each(false, true))
+  tab = open_unmarked("Post", shape: each(Shape.small, :tall))
   taps = [(60, 180), (120, 180), (150, 180), (300, 140)]
   expect posts_among(tab, taps) == []
   for (x, y) in taps { stroke(tab, [(F64(x), F64(y))]) }
@@ -341,11 +265,11 @@ test "a post stays where it's tapped until Pull rubs it out, in a wide window or
 
 test "stripes follow a drag of the comb, in a wide window or a tall one" {
   set_time_limit(300s)
-  tab = open_unmarked("Comb", is_tall: each(false, true))
+  tab = open_unmarked("Comb", shape: each(Shape.small, :tall))
   (from, heading) = (vec2(60, 110), vec2(12, 5) / 13)
   stroke(tab, [(60.0, 110.0), (300.0, 210.0)])
   tab.hover("Marks")
-  run_for(tab, 2s)
+  wait_and_draw(tab, 2s)
 
   // Stripes are 15 pixels apart, and one of gold runs down the middle of the stroke.
   for along in 2..=4 {
@@ -359,24 +283,18 @@ test "stripes follow a drag of the comb, in a wide window or a tall one" {
 
 test "the marks can be turned off and on again, and are counted all the while" {
   set_time_limit(300s)
-  tab = open_film()
-  tab.set_gpu_drawing(false)
+  tab = open_page("/?seed=1", :small)
   var twin = World(1)
   for (time, steps, is_shown) in [(3s, steps_in[2], false), (0s, 10, true)] {
     tab.click("Marks")
     expect tab.is_checked("Marks") == is_shown
-    run_for(tab, time)
+    wait_and_draw(tab, time)
     for _ in 0..steps { twin.step(gentle_heat) }
     expect card(tab) == card_for(twin.marks)
 
     looks = plain_marks(twin.marks).map(mark => look_on_film(tab, mark.at))
     expect looks.size > 4 and looks.all(look => (look is :mint | :pink) == is_shown)
   }
-}
-
-// Where posts show along a level line of pixels.
-pub fn posts_in_row(tab: BrowserTab, from: Int, to: Int, y: Int) -> List<(Int, Int)> {
-  posts_among(tab, List.filled_by((to - from) / 3 + 1, k => (from + k * 3, y)))
 }
 
 test "two fingers get no fence between them" {
@@ -424,7 +342,7 @@ test "a tool that's let go while the GPU is away stops working" {
   tab.lose_gpu(missing_for: 1s)
   wait(50ms)
   tab.pointer_up()
-  run_for(tab, 4s)
+  wait_and_draw(tab, 4s)
   expect not tab.is_visible("This page needs a browser with WebGPU.")
 
   // The lamp would have melted the ink away.
@@ -690,7 +608,7 @@ test "with no GPU, the card has no line for forks or loose ends" {
 
 test "the card doesn't call the film perfect as the page opens" {
   set_time_limit(120s)
-  tab = open_large_film()
+  tab = open_page("/?seed=7", :large)
   expect card(tab) == ["0 pairs canceled"]
   for _ in 0..12 {
     wait(5ms)
@@ -704,7 +622,7 @@ test "the card gives no counts until the film is first stepped, and keeps them i
   set_time_limit(120s)
 
   // The GPU goes before the first frame, and the slider moves while it's away.
-  tab = open_large_film()
+  tab = open_page("/?seed=7", :large)
   tab.lose_gpu(missing_for: 1s)
   var rng = random.new(each(1, 2))
   for _ in 0..20 {
@@ -726,7 +644,7 @@ test "the card gives no counts until the film is first stepped, and keeps them i
 // With no GPU the film never plays, so Save gives it just as it opened.
 fn film_at(tab: BrowserTab, address: Str) -> World {
   tab.visit(address)
-  toolbar.saved_piece(tab).world
+  saved_piece(tab).world
 }
 
 test "each seed always opens the same film, and no other's, and a whole number's is as it was" {
@@ -752,7 +670,7 @@ fn stroke_rows(tab: BrowserTab, tool: Str, rows: [F64]) {
 
 test "no flaws are marked among dots, where posts have been pulled" {
   set_time_limit(1200s)
-  tab = open_large_film()
+  tab = open_page("/?seed=7", :large)
   wait(10s)
   tab.click("Pause")
   rows = [180.0, 280.0, 380.0, 480.0]
@@ -770,7 +688,7 @@ test "no flaws are marked among dots, where posts have been pulled" {
   expect card(tab) == no_flaws
 
   // The rest of the time is quicker to play without the page.
-  var pulled = toolbar.saved_piece(tab).world
+  var pulled = saved_piece(tab).world
   expect pulled.film.posts().is_empty()
   for _ in 0..30 * 60 {
     pulled.step(gentle_heat)

@@ -1,26 +1,30 @@
 import random
 import test_tabs { BrowserTab, becomes_true, css, open_blank_tab, role, wait }
-import ./app { canvas, card, counts_forks, posts_among, stroke }
-import ./toolbar { pick, saved_file, saved_piece }
 import ./world
+import ./page_helpers {
+  Shape, canvas, card, counts_forks, lay_fence, open_file, open_page, pick, posts_among, saved_file,
+  saved_piece, stroke,
+}
 
 with test_tabs
 
 const warning = "This browser can't keep the film. Use Save."
 const notice = "Newer work is kept. Reload to see it, or Save this film."
 
-fn open_home() -> BrowserTab {
-  tab = open_blank_tab()
-  tab.add_gpu()
-  tab.resize(610, 367)
-  go_to(tab, "/")
+fn open_home(shape: Shape = :small) -> BrowserTab {
+  tab = open_page("/", shape)
+  slow_down(tab)
   tab
 }
 
-// A few frames a second make these long waits quick.
 fn go_to(tab: BrowserTab, address: Str) {
   tab.visit(address)
   tab.set_gpu_drawing(false)
+  slow_down(tab)
+}
+
+// A few frames a second make these long waits quick. This also gives the page time to load.
+fn slow_down(tab: BrowserTab) {
   tab.set_frame_rate(10)
   wait(300ms)
 }
@@ -84,7 +88,7 @@ test "the film is kept within a second of each kind of change" {
     expect_kept(tab)
   }
 
-  toolbar.open_file(tab, "first.film")
+  open_file(tab, "first.film")
   expect_kept(tab)
   tab.click("Play")
   wait(1s)
@@ -132,18 +136,6 @@ test "a second tab opens with the first's film, and neither changes the other's"
   expect saved_piece(second).world.film.posts().size == 2
 }
 
-fn open_large_home() -> BrowserTab {
-  tab = open_home()
-  tab.resize(1100, 680)
-  tab
-}
-
-fn lay_fence(tab: BrowserTab) {
-  tab.click("Pause")
-  tab.click("Post")
-  stroke(tab, [(300.0, 300.0), (800.0, 300.0)])
-}
-
 fn post_count(tab: BrowserTab) -> Int { saved_piece(tab).world.film.posts().size }
 
 fn expect_paused_fence(tab: BrowserTab) {
@@ -152,10 +144,11 @@ fn expect_paused_fence(tab: BrowserTab) {
 
 test "a forgotten tab keeps nothing over newer work, and says so, and can still be saved" {
   set_time_limit(600s)
-  first = open_large_home()
+  first = open_home(shape: :large)
   wait(10s)
   first.hide()
-  second = open_large_home()
+  second = open_home(shape: :large)
+  second.click("Pause")
   lay_fence(second)
   wait(3s)
   second.close()
@@ -173,15 +166,16 @@ test "a forgotten tab keeps nothing over newer work, and says so, and can still 
 
 test "of two windows that only play, the first to be worked in shuts the other out" {
   set_time_limit(900s)
-  tabs = [open_large_home(), open_large_home()]
+  tabs = [open_home(shape: :large), open_home(shape: :large)]
   for tab in tabs { tab.set_frame_rate(2) }
   wait(20s)
   expect not tabs.any(tab => tab.is_visible(notice))
   worked = each(0, 1)
+  tabs[worked].click("Pause")
   lay_fence(tabs[worked])
   wait(6s)
   expect tabs[1 - worked].is_visible(notice) and not tabs[worked].is_visible(notice)
-  expect_paused_fence(open_large_home())
+  expect_paused_fence(open_home(shape: :large))
 }
 
 test "a stroke that's kept before it's over shuts another page out too" {
@@ -200,7 +194,8 @@ test "a stroke that's kept before it's over shuts another page out too" {
 
 test "a seed that isn't a small whole number neither shows nor replaces the kept film" {
   set_time_limit(600s)
-  tab = open_large_home()
+  tab = open_home(shape: :large)
+  tab.click("Pause")
   lay_fence(tab)
   wait(2s)
   for seed in ["tiger", "7.5", "99999999999999999999", ""] {
@@ -331,11 +326,7 @@ test "with no GPU only Save works, and it saves the kept film, which isn't lost"
 
 test "work that has waited 5 seconds for a GPU gets the warning, until it's kept" {
   set_time_limit(300s)
-  tab = open_blank_tab()
-  tab.add_gpu()
-  tab.resize(610, 367)
-  tab.visit("/")
-  tab.set_gpu_drawing(false)
+  tab = open_page("/", :small)
   tab.lose_gpu(missing_for: 13s)
   wait(6s)
   expect not tab.is_visible(warning)

@@ -1,14 +1,16 @@
 import test_tabs { BrowserTab, TestColor, open_blank_tab, wait }
-import ./app { Look, canvas, card, look_at, open_large_film, open_unmarked, stand_back, stroke }
 import ./film_file
 import ./studio { Piece }
-import ./toolbar { open_file, picture_from, saved_file, saved_piece }
 import ./world { with_sketch_as_oil }
+import ./page_helpers {
+  Look, canvas, card, look_at, open_file, open_page, open_unmarked, picture_from, saved_file,
+  saved_piece, stand_back, stroke,
+}
 
 with test_tabs
 
 // Gold and ink take turns across these places, starting with gold.
-fn has_stripes(tab: BrowserTab, places: [(Int, Int)]) -> Bool {
+fn alternates(tab: BrowserTab, places: [(Int, Int)]) -> Bool {
   looks = places.map(((x, y)) => look_at(tab, x, y))
   looks == List.filled_by(places.size, k => if k % 2 == 0 { Look.gold } else { Look.ink })
 }
@@ -22,7 +24,7 @@ fn colors_in_rows(tab: BrowserTab, rows: [Int], width: Int) -> List<TestColor> {
 
 // In the small window, stripes are 15 pixels apart. These run level, with one through this place.
 fn has_small_stripes(tab: BrowserTab, x: Int, y: Int) -> Bool {
-  has_stripes(tab, List.filled_by(13, k => (x, y - 45 + k * 15 / 2)))
+  alternates(tab, List.filled_by(13, k => (x, y - 45 + k * 15 / 2)))
 }
 
 test "on a paused film, stripes follow the comb while it's still held, by pointer or keys" {
@@ -81,7 +83,7 @@ fn make_level_stroke(tab: BrowserTab) {
 fn has_level_stripes(tab: BrowserTab) -> Bool {
   List
     .filled_by(9, k => 350 + k * 50)
-    .all(x => has_stripes(tab, List.filled_by(9, k => (x, 244 + k * 14))))
+    .all(x => alternates(tab, List.filled_by(9, k => (x, 244 + k * 14))))
 }
 
 const paused_card: List<Text> = ["47 forks", "56 loose ends", "163 pairs canceled"]
@@ -89,14 +91,14 @@ const paused_card: List<Text> = ["47 forks", "56 loose ends", "163 pairs cancele
 // These share one run, since the 10 seconds that each needs are slow to play.
 test "a paused film shows each stroke of the comb, through Undo, Redo, Save and Play" {
   set_time_limit(1200s)
-  tab = open_large_film()
+  tab = open_page("/?seed=7", :large)
   pause_after_ten_seconds(tab)
   expect card(tab) == paused_card and not has_level_stripes(tab)
   untouched = picture_from(tab)
   press_without_moving(tab, untouched)
   combed = comb_and_wait(tab)
   cross_undo_and_redo(tab, untouched, combed)
-  open_elsewhere(saved_file(tab), saved_piece(tab), combed)
+  expect_sketch_in_file(saved_file(tab), saved_piece(tab), combed)
   tab.click("Undo")
   comb_by_finger(tab)
   make_level_stroke(tab)
@@ -138,7 +140,7 @@ fn cross_undo_and_redo(tab: BrowserTab, untouched: [u8], combed: [u8]) {
   stroke(tab, [(550.0, 150.0), (550.0, 500.0)])
   stand_back(tab)
   for y in 260..=340 by 10 {
-    expect has_stripes(tab, List.filled_by(5, k => (522 + k * 14, y)))
+    expect alternates(tab, List.filled_by(5, k => (522 + k * 14, y)))
   }
 
   crossed = picture_from(tab)
@@ -151,12 +153,8 @@ fn cross_undo_and_redo(tab: BrowserTab, untouched: [u8], combed: [u8]) {
   tab.click("Undo")
 }
 
-fn open_elsewhere(file: [u8], piece: Piece, combed: [u8]) {
-  tab = open_blank_tab(browser: "other")
-  tab.add_gpu()
-  tab.resize(1100, 680)
-  tab.visit("/?seed=1")
-  tab.set_gpu_drawing(false)
+fn expect_sketch_in_file(file: [u8], piece: Piece, combed: [u8]) {
+  tab = open_page("/?seed=1", :large, browser: "other")
   tab.click("Marks")
   tab.add_file("oils.film", "", file)
   wait(100ms)
@@ -180,7 +178,7 @@ fn comb_by_finger(tab: BrowserTab) {
   tab.finger_up()
   stand_back(tab)
   for y in 300..=500 by 25 {
-    expect has_stripes(tab, [156, 165, 175, 185, 195, 205, 215, 225, 234].map(x => (x, y)))
+    expect alternates(tab, [156, 165, 175, 185, 195, 205, 215, 225, 234].map(x => (x, y)))
   }
 
   tab.click("Undo")
@@ -189,11 +187,7 @@ fn comb_by_finger(tab: BrowserTab) {
 
 test "a paused film's combed stripes are there after a reload" {
   set_time_limit(600s)
-  tab = open_blank_tab()
-  tab.add_gpu()
-  tab.resize(1100, 680)
-  tab.visit("/")
-  tab.set_gpu_drawing(false)
+  tab = open_page("/", :large)
   pause_after_ten_seconds(tab)
   expect not has_level_stripes(tab)
   make_level_stroke(tab)

@@ -1,12 +1,11 @@
 import test_tabs { BrowserTab, TestColor, becomes_true, css, open_blank_tab, open_tab, role, wait }
-import ./app {
-  canvas, card, counts_forks, look_at, open_large_film, open_film, posts_in_row, open_unmarked,
-  posts_among, stand_back, stroke,
-}
-
 import ./film_file
 import ./studio { Piece }
 import ./world { World }
+import ./page_helpers {
+  canvas, card, counts_forks, look_at, open_file, open_page, open_paused, open_unmarked, pick,
+  picture_from, posts_among, posts_in_row, saved_file, saved_piece, stand_back, stroke,
+}
 
 with test_tabs
 
@@ -55,13 +54,6 @@ test "posts and paint show at once on a paused film, and the oils elsewhere stay
   wait(1s)
   stand_back(tab)
   expect shown != painted and colors_from(tab, 10.5, 90.5) == shown
-}
-
-fn open_paused(tool: Str) -> BrowserTab {
-  tab = open_unmarked(tool)
-  wait(100ms)
-  tab.click("Pause")
-  tab
 }
 
 test "the last 20 actions can be undone, and an Undo lets go of the tool" {
@@ -156,30 +148,6 @@ test "an Undo leaves nothing of the later film on the screen, and the card count
   expect tab.is_visible("Pause")
 }
 
-pub fn pick(tab: BrowserTab, item: Str) {
-  tab.click("More")
-  tab.click(role(:menuitem, item))
-}
-
-// Presses Save, and returns the file.
-pub fn saved_file(tab: BrowserTab) -> List<u8> {
-  earlier = tab.downloads().size
-  pick(tab, "Save")
-  expect becomes_true(2s, () => tab.downloads().size > earlier)
-  file = tab.downloads()[earlier]
-  expect file.name == "oils.film" and file.body.size <= 2_000_000
-  file.body
-}
-
-pub fn saved_piece(tab: BrowserTab) -> Piece {
-  film_file.read(saved_file(tab)) else panic("Save writes a film")
-}
-
-pub fn open_file(tab: BrowserTab, name: Str) {
-  tab.type(css("input[type=file]"), name)
-  wait(50ms)
-}
-
 const refusal = "That isn't a saved film."
 
 test "a file that isn't a whole saved film is refused, and changes nothing" {
@@ -261,20 +229,6 @@ test "New film plays a different film each time, at the opening heat, and can be
   expect saved_piece(tab) == before and card(tab)[0] == "Too hot to count"
 }
 
-pub fn picture_from(tab: BrowserTab) -> List<u8> {
-  earlier = tab.downloads().size
-  tab.press_in("More", "enter")
-  tab.set_gpu_drawing(true)
-  tab.press_in(role(:menuitem, "Picture"), "enter")
-  tab.set_gpu_drawing(false)
-  expect becomes_true(2s, () => tab.downloads().size > earlier)
-  file = tab.downloads()[earlier]
-
-  // A blank picture would take only a few kilobytes.
-  expect file.name == "oils.png" and file.body[1..4] == "PNG" and file.body.size > 100_000
-  file.body
-}
-
 test "a picture is the window's size, and has the posts and any marks, but never the tool" {
   set_time_limit(300s)
   tab = open_unmarked("Comb")
@@ -306,7 +260,7 @@ const usual_card: List<Text> = ["39 forks", "33 loose ends", "199 pairs canceled
 // These share one run, since the 30 seconds that each needs are slow to play.
 test "a film has the usual card after a pause, a save, a picture, and changes that are undone" {
   set_time_limit(1200s)
-  tab = open_large_film()
+  tab = open_page("/?seed=7", :large)
   wait(10s)
   tab.click("Pause")
   wait_save_and_take_picture(tab)
@@ -362,7 +316,7 @@ fn melt_undo_and_redo(tab: BrowserTab) {
 
 test "a saved film opens in another browser and window, and plays on just the same" {
   set_time_limit(1200s)
-  first = open_large_film()
+  first = open_page("/?seed=7", :large)
   wait(10s)
   for (tool, y) in [("Comb", 200.0), ("Paint", 300.0), ("Post", 400.0), ("Warm", 480.0)] {
     first.click(tool)
@@ -373,11 +327,7 @@ test "a saved film opens in another browser and window, and plays on just the sa
   first.click("Pause")
   saved = saved_piece(first)
 
-  second = open_blank_tab(browser: "phone")
-  second.add_gpu()
-  second.resize(390, 800)
-  second.visit("/?seed=1")
-  second.set_gpu_drawing(false)
+  second = open_page("/?seed=1", :phone, browser: "phone")
   second.add_file("oils.film", "", saved_file(first))
   wait(100ms)
   open_file(second, "oils.film")

@@ -3,7 +3,7 @@ import ./tools { least_gold, most_gold }
 
 const middle: Vec2 = vec2(152, 92)
 
-fn run_for(edit world: World, seconds: u8, oven: Heat = gentle_heat) {
+fn play_seconds(edit world: World, seconds: u8, oven: Heat = gentle_heat) {
   for _ in 0..Int(seconds) * 60 { world.step(oven) }
 }
 
@@ -12,16 +12,16 @@ fn flaw_count(world: World) -> Int { world.marks.all.count(mark => mark.state ==
 test "in gentle heat, most flaws cancel in pairs" {
   set_time_limit(120s)
   var world = World(1)
-  run_for(edit world, 1)
+  play_seconds(edit world, 1)
   at_first = flaw_count(world)
-  run_for(edit world, 12)
+  play_seconds(edit world, 12)
   expect 0 < flaw_count(world) < at_first / 2
   expect world.marks.canceled_pairs > at_first / 4
 }
 
 fn opened_for(seconds: u8) -> World {
   var world = World(7)
-  run_for(edit world, seconds)
+  play_seconds(edit world, seconds)
   world
 }
 
@@ -112,7 +112,7 @@ test "every share that can be painted settles into stripes or dots" {
     world.touch(Dab { tool: :paint, at: place_for(share), paint: share })
   }
 
-  run_for(edit world, 10)
+  play_seconds(edit world, 10)
   for share in shares {
     expect world.film.mixture(cell_at(place_for(share))) == 2048 * share / 100
   }
@@ -262,7 +262,7 @@ test "the same seed, heat and strokes always move the oils in the same way" {
   }
 
   world.touch(Dab { tool: :pull, at: vec2(0, 165) })
-  for oven in [48, 160, 0] { run_for(edit world, 1, oven: Heat(oven)) }
+  for oven in [48, 160, 0] { play_seconds(edit world, 1, oven: Heat(oven)) }
   expect checksum(world) == 316_598_390
 }
 
@@ -270,8 +270,8 @@ test "the same seed, heat and strokes always move the oils in the same way" {
 fn recast(share: Percent) -> World {
   var world = World(7)
   world.paint(cells_within(middle, 400), share)
-  run_for(edit world, 4, oven: 160)
-  run_for(edit world, 5)
+  play_seconds(edit world, 4, oven: 160)
+  play_seconds(edit world, 5)
   world
 }
 
@@ -295,8 +295,8 @@ test "every share that can be painted finds a pattern with nothing to grow from"
   // This film has never had a pattern, and each share gets a seed of its own.
   var world = World { ..blank(), sweeper: Sweeper(u32(share)) }
   world.paint(cells_within(middle, 400), share)
-  run_for(edit world, 1, oven: 160)
-  run_for(edit world, 5)
+  play_seconds(edit world, 1, oven: 160)
+  play_seconds(edit world, 5)
   expect scarcer_cover(world, share) >= 15
 }
 

@@ -199,9 +199,8 @@ class Tab {
     });
   }
 
-  // Pauses, and drags Post from (300, 300) to (800, 300).
+  // Drags Post from (300, 300) to (800, 300).
   async lay_fence() {
-    await this.click("Pause");
     await this.click("Post");
     await this.mouse("mousePressed", 300, 300);
     await this.mouse("mouseMoved", 800, 300);

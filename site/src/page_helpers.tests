@@ -1,0 +1,137 @@
+// What the page's tests share: opening a tab, working its controls, and reading what it shows.
+import test_tabs { BrowserTab, becomes_true, css, open_blank_tab, role, wait }
+import ./film_file
+import ./studio { Piece }
+
+pub const canvas = css("canvas")
+
+// In the small window and the tall one, a cell is two pixels wide.
+pub table Shape | width: Int | height: Int {
+  small         | 610        | 367
+  tall          | 367        | 610
+  large         | 1100       | 680
+  phone         | 390        | 800
+}
+
+// Opens a tab that has a GPU. Drawing is slow in a test, so it's off until a test asks for it.
+pub fn open_page(address: Str, shape: Shape, browser: Str = "tab") -> BrowserTab {
+  tab = open_blank_tab(browser: browser)
+  tab.add_gpu()
+  tab.resize(shape.width, shape.height)
+  tab.visit(address)
+  tab.set_gpu_drawing(false)
+  tab
+}
+
+// A film with no marks or flashes on it, so that only posts and the tool look white.
+pub fn open_unmarked(tool: Str, shape: Shape = :small) -> BrowserTab {
+  tab = open_page("/?seed=1", shape)
+  tab.click("Marks")
+  tab.click(tool)
+  tab
+}
+
+pub fn open_paused(tool: Str) -> BrowserTab {
+  tab = open_unmarked(tool)
+  wait(100ms)
+  tab.click("Pause")
+  tab
+}
+
+// Presses at the first of these pixels, drags through the rest, and lets go.
+pub fn stroke(tab: BrowserTab, pixels: [(F64, F64)]) {
+  for k, (x, y) in pixels {
+    tab.point_at(canvas, x, y)
+    if k == 0 { tab.pointer_down() }
+    wait(50ms)
+  }
+
+  tab.pointer_up()
+}
+
+// In the large window, this lays 27 posts.
+pub fn lay_fence(tab: BrowserTab) {
+  tab.click("Post")
+  stroke(tab, [(300.0, 300.0), (800.0, 300.0)])
+}
+
+pub fn pick(tab: BrowserTab, item: Str) {
+  tab.click("More")
+  tab.click(role(:menuitem, item))
+}
+
+// Presses Save, and returns the file.
+pub fn saved_file(tab: BrowserTab) -> List<u8> {
+  earlier = tab.downloads().size
+  pick(tab, "Save")
+  expect becomes_true(2s, () => tab.downloads().size > earlier)
+  file = tab.downloads()[earlier]
+  expect file.name == "oils.film" and file.body.size <= 2_000_000
+  file.body
+}
+
+pub fn saved_piece(tab: BrowserTab) -> Piece {
+  film_file.read(saved_file(tab)) else panic("Save writes a film")
+}
+
+pub fn open_file(tab: BrowserTab, name: Str) {
+  tab.type(css("input[type=file]"), name)
+  wait(50ms)
+}
+
+pub fn picture_from(tab: BrowserTab) -> List<u8> {
+  earlier = tab.downloads().size
+  tab.press_in("More", "enter")
+  tab.set_gpu_drawing(true)
+  tab.press_in(role(:menuitem, "Picture"), "enter")
+  tab.set_gpu_drawing(false)
+  expect becomes_true(2s, () => tab.downloads().size > earlier)
+  file = tab.downloads()[earlier]
+
+  // A blank picture would take only a few kilobytes.
+  expect file.name == "oils.png" and file.body[1..4] == "PNG" and file.body.size > 100_000
+  file.body
+}
+
+// Waits for this long with nothing drawn, and then for ten frames that are.
+pub fn wait_and_draw(tab: BrowserTab, time: Duration) {
+  tab.set_gpu_drawing(false)
+  wait(time)
+  tab.set_gpu_drawing(true)
+  wait(170ms)
+}
+
+// Takes the pointer off the film, and draws a few frames.
+pub fn stand_back(tab: BrowserTab) {
+  tab.hover("Marks")
+  tab.set_gpu_drawing(true)
+  wait(50ms)
+  tab.set_gpu_drawing(false)
+}
+
+pub type Look = gold | ink | mint | pink | white | other
+
+pub fn look_at(tab: BrowserTab, x: Int, y: Int) -> Look {
+  // This asks for the pixel's center, since its corner may round to the pixel before.
+  color = tab.color_at(canvas, F64(x) + 0.5, F64(y) + 0.5)
+  if min(color.r, min(color.g, color.b)) > 190 { return :white }
+  if color.g > 170 and Int(color.g) > Int(color.r) + 80 { return :mint }
+  if color.b > 160 and Int(color.r) > Int(color.g) + 70 { return :pink }
+  if color.r > 130 and Int(color.r) > Int(color.b) + 20 { return :gold }
+  if color.r < 80 and color.b < 140 and color.b > color.r { :ink } else { :other }
+}
+
+// Those of these pixels that are on a post.
+pub fn posts_among(tab: BrowserTab, pixels: [(Int, Int)]) -> List<(Int, Int)> {
+  stand_back(tab)
+  pixels.filter(((x, y)) => look_at(tab, x, y) == :white)
+}
+
+// Where posts show along a level line of pixels.
+pub fn posts_in_row(tab: BrowserTab, from: Int, to: Int, y: Int) -> List<(Int, Int)> {
+  posts_among(tab, List.filled_by((to - from) / 3 + 1, k => (from + k * 3, y)))
+}
+
+pub fn card(tab: BrowserTab) -> List<Text> { tab.texts(css(".legend li")) }
+
+pub fn counts_forks(tab: BrowserTab) -> Bool { (card(tab)[0].cut(' ').0.to_int() else 0) > 0 }
