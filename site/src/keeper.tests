@@ -1,10 +1,10 @@
 import random
-import test_tabs { BrowserTab, becomes_true, css, open_blank_tab, role, wait }
-import ./world
+import test_tabs { BrowserTab, becomes_true, css, role, wait }
 import ./page_helpers {
   Shape, canvas, card, counts_forks, lay_fence, open_file, open_page, pick, posts_among, saved_file,
   saved_piece, stroke,
 }
+import ./world
 
 with test_tabs
 

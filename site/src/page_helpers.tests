@@ -1,7 +1,12 @@
 // What the page's tests share: opening a tab, working its controls, and reading what it shows.
+import shading { Vec2 }
 import test_tabs { BrowserTab, becomes_true, css, open_blank_tab, role, wait }
+import ./cost { Heat }
 import ./film_file
+import ./lens { Lens }
+import ./marks { Mark, Marks }
 import ./studio { Piece }
+import ./world { World, gentle_heat }
 
 pub const canvas = css("canvas")
 
@@ -135,3 +140,36 @@ pub fn posts_in_row(tab: BrowserTab, from: Int, to: Int, y: Int) -> List<(Int, I
 pub fn card(tab: BrowserTab) -> List<Text> { tab.texts(css(".legend li")) }
 
 pub fn counts_forks(tab: BrowserTab) -> Bool { (card(tab)[0].cut(' ').0.to_int() else 0) > 0 }
+
+// How a place on the film looks in the small window.
+pub fn look_on_film(tab: BrowserTab, at: Vec2) -> Look {
+  look_at(tab, (at.x * 2).to_int_clamped(), (at.y * 2).to_int_clamped())
+}
+
+// Whether a place on the film is well away from the window's edges.
+pub fn is_in_the_clear(at: Vec2) -> Bool { 10 < at.x < 295 and 30 < at.y < 115 }
+
+// The steps that the page takes in a `wait_and_draw` of 1, 2 or 3 seconds. Its first frame only
+// starts the clock, and a test's frames aren't quite a step apart.
+pub const steps_in = [69, 129, 188]
+
+// The same world as the page's at seed 1, after as many steps as `wait_and_draw` gives it.
+pub fn twin_after(seconds: u8, oven: Heat = gentle_heat) -> World {
+  var twin = World(1)
+  for _ in 0..steps_in[seconds - 1] { twin.step(oven) }
+  twin
+}
+
+// The marks that are at full strength, and clear of any flash.
+pub fn plain_marks(marks: Marks) -> List<Mark> {
+  marks.all
+    .filter(mark => mark.strength == 1 and is_in_the_clear(mark.at))
+    .filter(mark => marks.ripples.all(ripple => (ripple.at - mark.at).length() > 11))
+}
+
+// What the card should say in the small window.
+pub fn card_for(marks: Marks) -> List<Text> {
+  in_view = marks.all.filter(mark => mark.state == :present and Lens(610.0 / 367).shows(mark.at))
+  forks = in_view.count(mark => mark.kind == :fork)
+  ["{forks} forks", "{in_view.size - forks} loose ends", "{marks.canceled_pairs} pairs canceled"]
+}

@@ -187,7 +187,7 @@ test "the stripes that a straight stroke shows are there a second after Play, wh
 }
 
 // The oils round off the corners where a stroke runs into itself or into another.
-test "so are the stripes of strokes that curve, turn or cross, but for a few cells at the joins" {
+test "stripes that curve, turn or cross are there a second after Play, but for a few cells" {
   set_time_limit(300s)
   var studio = paused_after(60)
   zigzag: List<Vec2> = [vec2(80, 40), vec2(150, 60), vec2(80, 80), vec2(150, 100)]
