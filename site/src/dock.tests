@@ -1,8 +1,8 @@
 // The dock's sliders, its Marks switch and its layout.
 import test_tabs { BrowserTab, css, open_tab, wait }
 import ./page_helpers {
-  Look, canvas, card, card_for, look_at, look_on_film, open_page, plain_marks, steps_in, twin_after,
-  wait_and_draw,
+  Look, canvas, card, card_for, look_at, look_on_film, open_file, open_page, pick, plain_marks,
+  saved_file, steps_in, stroke, twin_after, wait_and_draw,
 }
 import ./tools { Tool }
 import ./world { World, gentle_heat }
@@ -65,6 +65,40 @@ test "the marks can be turned off and on again, and are counted all the while" {
     looks = plain_marks(twin.marks).map(mark => look_on_film(tab, mark.at))
     expect looks.size > 4 and looks.all(look => (look is :mint | :pink) == is_shown)
   }
+}
+
+fn expect_paint_without_marks(tab: BrowserTab) {
+  expect tab.attribute("Paint", "aria-pressed") == "true" and tab.value("Share of gold") == "59"
+  expect not tab.is_checked("Marks")
+}
+
+test "the tool, the paint's share and the Marks switch aren't part of a film" {
+  set_time_limit(300s)
+  tab = open_page("/", :large)
+  tab.set_frame_rate(10)
+  wait(300ms)
+  tab.click("Pause")
+  tab.add_file("oils.film", "", saved_file(tab))
+  tab.click("Post")
+  stroke(tab, [(300.0, 300.0)])
+  tab.click("Paint")
+  tab.type("Share of gold", "59")
+  tab.click("Marks")
+  for button in ["Undo", "Redo"] {
+    tab.click(button)
+    expect_paint_without_marks(tab)
+  }
+
+  pick(tab, "New film")
+  expect_paint_without_marks(tab)
+  open_file(tab, "oils.film")
+  expect_paint_without_marks(tab)
+
+  wait(2s)
+  tab.reload()
+  expect tab.attribute("Comb", "aria-pressed") == "true" and tab.is_checked("Marks")
+  tab.click("Paint")
+  expect tab.value("Share of gold") == "41"
 }
 
 test "the hint for Post doesn't run into the tools on a small phone" {

@@ -1,8 +1,12 @@
 // Who holds the tool and where it goes, by mouse, finger or keys.
 import shading { Vec2, vec2 }
 import test_tabs { BrowserTab, TestColor, css, wait }
+import ./lattice { center_of }
 import ./lens { Lens }
-import ./page_helpers { canvas, open_unmarked, posts_among, posts_in_row, stand_back, stroke }
+import ./page_helpers {
+  canvas, open_page, open_unmarked, post_count, posts_among, posts_in_row, saved_piece, stand_back,
+  stroke,
+}
 import ./tools { Tool }
 
 with test_tabs
@@ -96,6 +100,37 @@ test "a post can be placed with the keyboard alone" {
   for _ in 0..4 { tab.press("shift+tab") }
   for key in ["right", "right", "up", "space", "left"] { tab.press(key) }
   expect posts_among(tab, [(305, 183), (321, 175)]) == [(321, 175)]
+}
+
+// In the large window there's a post within 3 pixels of each of these, and no other.
+fn expect_posts_near(tab: BrowserTab, pixels: [Vec2]) {
+  posts =
+    saved_piece(tab).world.film.posts().map(post => pixel_of(center_of(post), vec2(1100, 680)))
+  expect posts.size == pixels.size
+  for k, pixel in pixels { expect (posts[k] - pixel).length() <= 3 }
+}
+
+test "the arrows stop at the window's edge, and do nothing with Ctrl, Alt or Cmd" {
+  set_time_limit(300s)
+  tab = open_page("/?seed=7", :large)
+  tab.click("Pause")
+  tab.click("Post")
+  tab.focus(canvas)
+  for _ in 0..100 { tab.press("left") }
+  for _ in 0..10 { tab.press("right") }
+  tab.press("space")
+  expect_posts_near(tab, [vec2(80, 340)])
+
+  for modifier in ["ctrl", "alt", "meta"] {
+    for _ in 0..5 { tab.press_in(canvas, "{modifier}+down") }
+  }
+
+  tab.press("space")
+  expect_posts_near(tab, [vec2(80, 340)])
+
+  for _ in 0..5 { tab.press_in(canvas, "down") }
+  tab.press("space")
+  expect_posts_near(tab, [vec2(80, 340), vec2(80, 380)])
 }
 
 // Makes a short, crooked stroke from a post in the middle, and returns the colors along it.
@@ -256,4 +291,21 @@ test "a menu that opens where a drag has strayed onto the dock lets the tool go 
   slide(tab, :mouse, 305.0, 150.0)
   let_go(tab, :mouse)
   expect posts_in_row(tab, 273, 305, 150) == [] and posts_among(tab, [(265, 150)]).size == 1
+}
+
+test "a stroke goes on as one action through a Pause, or a Redo that has nothing to redo" {
+  set_time_limit(300s)
+  is_playing = each(false, true)
+  tab = open_page("/?seed=7", :large)
+  if not is_playing { tab.click("Pause") }
+  tab.click("Post")
+  tab.point_at(canvas, 300.0, 300.0)
+  tab.pointer_down()
+  tab.point_at(canvas, 550.0, 300.0)
+  if is_playing { tab.press_in("Pause", "enter") } else { tab.press("ctrl+shift+z") }
+  tab.point_at(canvas, 800.0, 300.0)
+  tab.pointer_up()
+  expect post_count(tab) == 27
+  tab.click("Undo")
+  expect post_count(tab) == 0 and tab.is_disabled("Undo") and tab.is_visible("Play")
 }

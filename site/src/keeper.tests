@@ -1,8 +1,8 @@
 import random
-import test_tabs { BrowserTab, becomes_true, css, role, wait }
+import test_tabs { BrowserTab, becomes_true, role, wait }
 import ./page_helpers {
-  Shape, canvas, card, counts_forks, lay_fence, open_file, open_page, pick, posts_among, saved_file,
-  saved_piece, stroke,
+  Shape, canvas, card, counts_forks, lay_fence, notices, open_file, open_page, pick, post_count,
+  posts_among, saved_file, saved_piece, stroke,
 }
 import ./world
 
@@ -136,8 +136,6 @@ test "a second tab opens with the first's film, and neither changes the other's"
   expect saved_piece(second).world.film.posts().size == 2
 }
 
-fn post_count(tab: BrowserTab) -> Int { saved_piece(tab).world.film.posts().size }
-
 fn expect_paused_fence(tab: BrowserTab) {
   expect tab.is_visible("Play") and post_count(tab) == 27 and not tab.is_visible(notice)
 }
@@ -159,9 +157,29 @@ test "a forgotten tab keeps nothing over newer work, and says so, and can still 
   place_post(first, 550.0)
   expect post_count(first) == 1
   wait(3s)
-  expect first.texts(css(".notices p")) == [notice]
+  expect notices(first) == [notice]
   go_to(first, "/")
   expect_paused_fence(first)
+}
+
+test "a page that's shut out shows a refusal above its notice, and New film takes down only that" {
+  set_time_limit(600s)
+  first = open_home(shape: :large)
+  first.click("Pause")
+  wait(2s)
+  second = open_home(shape: :large)
+  lay_fence(second)
+  wait(2s)
+  place_post(first, 550.0)
+  wait(2s)
+  first.add_file("empty.film", "", [])
+  open_file(first, "empty.film")
+  expect notices(first) == ["That isn't a saved film.", notice]
+
+  pick(first, "New film")
+  wait(6s)
+  expect notices(first) == [notice] and notices(second) == []
+  expect_paused_fence(open_home(shape: :large))
 }
 
 test "of two windows that only play, the first to be worked in shuts the other out" {
@@ -264,9 +282,7 @@ test "whatever three pages do, work is kept or said not to be, and none is lost 
 
     expect (kept_by(tabs[k]).map(kept => work_in(kept.piece, kept.is_paused)) else Work {})
       == latest
-    for other in 0..3 {
-      expect is_old[other] or tabs[other].count(css(".notices p")) == 0
-    }
+    for other in 0..3 { expect is_old[other] or notices(tabs[other]).is_empty() }
   }
 }
 

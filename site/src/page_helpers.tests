@@ -79,6 +79,8 @@ pub fn saved_piece(tab: BrowserTab) -> Piece {
   film_file.read(saved_file(tab)) else panic("Save writes a film")
 }
 
+pub fn post_count(tab: BrowserTab) -> Int { saved_piece(tab).world.film.posts().size }
+
 pub fn open_file(tab: BrowserTab, name: Str) {
   tab.type(css("input[type=file]"), name)
   wait(50ms)
@@ -140,6 +142,8 @@ pub fn posts_in_row(tab: BrowserTab, from: Int, to: Int, y: Int) -> List<(Int, I
 pub fn card(tab: BrowserTab) -> List<Text> { tab.texts(css(".legend li")) }
 
 pub fn counts_forks(tab: BrowserTab) -> Bool { (card(tab)[0].cut(' ').0.to_int() else 0) > 0 }
+
+pub fn notices(tab: BrowserTab) -> List<Text> { tab.texts(css(".notices p")) }
 
 // How a place on the film looks in the small window.
 pub fn look_on_film(tab: BrowserTab, at: Vec2) -> Look {

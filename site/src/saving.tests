@@ -2,7 +2,8 @@
 import test_tabs { wait }
 import ./film_file
 import ./page_helpers {
-  canvas, card, open_file, open_page, open_paused, saved_file, saved_piece, stroke,
+  canvas, card, lay_fence, notices, open_file, open_page, open_paused, picture_from, saved_file,
+  saved_piece, stroke,
 }
 import ./studio { Piece }
 import ./world { World }
@@ -56,6 +57,34 @@ test "a file that isn't a whole saved film is refused, and changes nothing" {
   }
 }
 
+test "the refusal of a file stays until the next work" {
+  set_time_limit(600s)
+  tab = open_page("/?seed=7", :large)
+  tab.set_frame_rate(4)
+  tab.click("Pause")
+  tab.add_file("empty.film", "", [])
+  open_file(tab, "empty.film")
+  expect notices(tab) == [refusal]
+
+  _ = saved_file(tab)
+  _ = picture_from(tab)
+  tab.click("Paint")
+  tab.type("Share of gold", "59")
+  tab.click("Marks")
+  tab.hover(canvas)
+  tab.press("ctrl+z")
+  wait(10s)
+  expect notices(tab) == [refusal]
+  tab.type("Heat", "60")
+  expect notices(tab) == []
+
+  open_file(tab, "empty.film")
+  expect notices(tab) == [refusal]
+  tab.click("Post")
+  stroke(tab, [(300.0, 300.0)])
+  expect notices(tab) == []
+}
+
 test "an Open lets go of the tool, and can be undone" {
   set_time_limit(120s)
   tab = open_paused("Post")
@@ -107,4 +136,30 @@ fn played_until(age: Int, take piece: Piece) -> Piece {
   expect 0 <= age - piece.world.age < 20
   while piece.world.age < age { piece.world.step(piece.heat) }
   piece
+}
+
+// A file begins with the checksum of all the rest.
+test "the same work always saves the same bytes, and so does playing on from it" {
+  set_time_limit(1200s)
+  tab = open_page("/?seed=7", :large)
+  wait(10s)
+  tab.click("Pause")
+  lay_fence(tab)
+  tab.click("Paint")
+  stroke(tab, [(300.0, 200.0), (800.0, 400.0)])
+  tab.click("Pull")
+  stroke(tab, [(300.0, 300.0), (550.0, 300.0)])
+  tab.click("Comb")
+  stroke(tab, [(300.0, 500.0), (800.0, 500.0)])
+  file = saved_file(tab)
+  expect file.size == 1_063_589 and file.be32(0) == 0xD02E98B0
+
+  // The rest of the time is quicker to play without the page.
+  var piece = film_file.read(file) else panic("Save writes a film")
+  expect piece.world.age == 594 and piece.world.film.posts().size == 11
+  for _ in 0..594 { piece.world.step(piece.heat) }
+  tab.add_file("later.film", "", film_file.write(piece))
+  open_file(tab, "later.film")
+  expect card(tab) == ["33 forks", "36 loose ends", "200 pairs canceled"]
+  expect saved_file(tab).be32(0) == 0x90ADE554
 }

@@ -1,6 +1,6 @@
 // Which film an address with a seed opens. keeper.tests has that it leaves the kept film alone.
-import test_tabs { BrowserTab, open_blank_tab }
-import ./page_helpers { saved_piece }
+import test_tabs { BrowserTab, open_blank_tab, wait }
+import ./page_helpers { card, open_page, saved_piece }
 import ./world { World }
 
 with test_tabs
@@ -24,4 +24,12 @@ test "each seed always opens the same film, and no other's, and a whole number's
   for (text, seed) in [("007", 7), ("%2B7", 7), ("4294967303", 7), ("-1", 4294967295)] {
     expect film_at(tab, "/?seed={text}") == World(u32(seed))
   }
+}
+
+test "a seed that's a word, or empty, always has the same card after 10 seconds" {
+  set_time_limit(600s)
+  (seed, forks, loose_ends, pairs) = each(("tiger", 40, 45, 188), ("", 63, 45, 187))
+  tab = open_page("/?seed={seed}", :large)
+  wait(10s)
+  expect card(tab) == ["{forks} forks", "{loose_ends} loose ends", "{pairs} pairs canceled"]
 }
