@@ -8,7 +8,7 @@ import router
 import shading { Vec2, vec2 }
 import widgets/shortcuts
 import ./controls { Dock }
-import ./film { Film }
+import ./oils { Oils }
 import ./film_file
 import ./hand { Hand }
 import ./keeper { Kept }
@@ -24,13 +24,13 @@ import ./tools { Tool }
 import ./world { World, is_melting }
 
 // Once the world is made, oil is only swapped in a step, at the heat that the slider is set to.
-claim never uses Film.try_swap except [World.new, World.step]
+claim never uses Oils.try_swap except [World.new, World.step]
 claim never uses World.step except [Studio.step]
 
 // The film is only ever touched by the hand, and its posts and paint only changed by a touch.
 claim never uses World.touch except [Hand.move_to, Hand.rest]
-claim never uses Film.set_post except [World.touch]
-claim never uses Film.paint except [World.touch]
+claim never uses Oils.set_post except [World.touch]
+claim never uses Oils.paint except [World.touch]
 
 // The studio has the only hand, and its film is replaced only by Undo, Redo, Open or New film.
 claim never uses Hand.move_to except [Studio.move_hand]

@@ -1,7 +1,7 @@
 // How posts and tools look. Offsets are in cells, measured from the center of each.
 import shading { Rgba, Vec2, Vec3, modulo, rgb, saturate, smoothstep, sqrt, vec2, white }
 import ./cost { stripe_spacing }
-import ./oil { glint, toward_lamp }
+import ./gloss { glint, toward_lamp }
 
 pub const post_reach: F32 = 2.6
 const post_radius: F32 = 1.6

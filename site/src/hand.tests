@@ -11,7 +11,7 @@ fn drag(edit world: World, tool: Tool, from: Vec2, to: Vec2) {
   hand.move_to(edit world, to, true)
 }
 
-fn excess_at(world: World, at: Vec2) -> Int { Int(world.film.gold[cell_at(at)]) - half_full }
+fn excess_at(world: World, at: Vec2) -> Int { Int(world.oils.gold[cell_at(at)]) - half_full }
 
 test "combed stripes follow the stroke, and outlast its grooves" {
   heading = direction(each(0.0, 2.2))
@@ -41,37 +41,37 @@ test "the lamp melts the stripes under it, and they come back" {
 }
 
 fn separation(world: World) -> Int {
-  cells_within(middle, 10).sum(cell => (Int(world.film.gold[cell]) - half_full).abs())
+  cells_within(middle, 10).sum(cell => (Int(world.oils.gold[cell]) - half_full).abs())
 }
 
 test "a hand that isn't pressed changes nothing" {
   var world = World(1), hand = Hand(each(Tool.all), middle)
   hand.move_to(edit world, vec2(100, 50), false)
   hand.rest(edit world)
-  expect world.film == World(1).film and world.plate == World(1).plate
+  expect world.oils == World(1).oils and world.plate == World(1).plate
 }
 
 test "paint stays where it's put, and its dots aren't marked as flaws" {
   var world = World(1)
   drag(edit world, :paint, middle, middle + vec2(30, 0))
   for _ in 0..120 { world.step(gentle_heat) }
-  expect world.film.mixture(cell_at(middle)) == 839
-  expect world.film.mixture(cell_at(middle - vec2(20, 0))) == half_full
+  expect world.oils.mixture(cell_at(middle)) == 839
+  expect world.oils.mixture(cell_at(middle - vec2(20, 0))) == half_full
   expect world.marks.all.all(mark => (mark.goal - middle).length() > 14)
 }
 
 test "a fence of posts holds a gold stripe until it's pulled" {
   var world = World(1)
   drag(edit world, :post, middle, middle + vec2(40, 0))
-  posts = world.film.posts()
+  posts = world.oils.posts()
   for _ in 0..200 { world.step(gentle_heat) }
-  expect 8 <= posts.size <= 10 and world.film.posts() == posts
-  for post in posts { expect world.film.gold[post + 1] > half_full }
+  expect 8 <= posts.size <= 10 and world.oils.posts() == posts
+  for post in posts { expect world.oils.gold[post + 1] > half_full }
   expect world.marks.all.count(
     mark => posts.any(post => (center_of(post) - mark.goal).length() < 2)
   ) < 4
   drag(edit world, :pull, middle, middle + vec2(40, 0))
-  expect world.film.posts().is_empty()
+  expect world.oils.posts().is_empty()
 }
 
 type Across = Int where 0 <= it <= 305
@@ -89,7 +89,7 @@ test "a fence follows its stroke, from end to end" (start: Place, end: Place) {
   (from, to) = (start.on_film(), end.on_film())
   var world = blank()
   drag(edit world, :post, from, to)
-  posts = world.film.posts().map(post => center_of(post))
+  posts = world.oils.posts().map(post => center_of(post))
   expect posts.all(post => distance_to_line(post, from, to) < 0.7)
 
   // Posts keep 4.2 apart, and a dab may miss a place by a cell.
@@ -104,8 +104,8 @@ test "a stroke of paint has no gaps, and stays within the brush" (start: Place, 
   drag(edit world, :paint, from, to)
   for cell in 0..cell_count {
     distance = distance_to_line(center_of(cell), from, to)
-    if distance < 15.9 { expect world.film.mixture(cell) == 839 }
-    if distance > 17.1 { expect world.film.mixture(cell) == half_full }
+    if distance < 15.9 { expect world.oils.mixture(cell) == 839 }
+    if distance > 17.1 { expect world.oils.mixture(cell) == half_full }
   }
 }
 
@@ -116,7 +116,7 @@ test "a slow stroke makes the same fence as a quick one" {
     hand.move_to(edit slow, middle + vec2(F32(quarter) / 4, 0), true)
   }
 
-  expect slow.film.posts() == quick.film.posts() and slow.film.posts().size == 9
+  expect slow.oils.posts() == quick.oils.posts() and slow.oils.posts().size == 9
 }
 
 test "the comb points along a shaky stroke, and turns with it" {

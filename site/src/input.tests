@@ -105,7 +105,7 @@ test "a post can be placed with the keyboard alone" {
 // In the large window there's a post within 3 pixels of each of these, and no other.
 fn expect_posts_near(tab: BrowserTab, pixels: [Vec2]) {
   posts =
-    saved_piece(tab).world.film.posts().map(post => pixel_of(center_of(post), vec2(1100, 680)))
+    saved_piece(tab).world.oils.posts().map(post => pixel_of(center_of(post), vec2(1100, 680)))
   expect posts.size == pixels.size
   for k, pixel in pixels { expect (posts[k] - pixel).length() <= 3 }
 }

@@ -50,7 +50,7 @@ test "a paused film is there after a reload, and after a visit to a seed" {
   expect saved_file(tab) == file and card(tab) == counts and counts_forks(tab)
 
   go_to(tab, "/?seed=7")
-  expect tab.is_visible("Pause") and saved_piece(tab).world.film.posts().is_empty()
+  expect tab.is_visible("Pause") and saved_piece(tab).world.oils.posts().is_empty()
   stroke(tab, [(100.0, 160.0), (400.0, 160.0)])
   wait(10s)
   go_to(tab, "/")
@@ -133,7 +133,7 @@ test "a second tab opens with the first's film, and neither changes the other's"
   place_post(second, 340.0)
   wait(6s)
   expect_kept(second)
-  expect saved_piece(second).world.film.posts().size == 2
+  expect saved_piece(second).world.oils.posts().size == 2
 }
 
 fn expect_paused_fence(tab: BrowserTab) {
@@ -207,7 +207,7 @@ test "a stroke that's kept before it's over shuts another page out too" {
   held.close()
   other.show()
   wait(1s)
-  expect other.is_visible(notice) and kept_by(other)?.piece.world.film.posts().size == 1
+  expect other.is_visible(notice) and kept_by(other)?.piece.world.oils.posts().size == 1
 }
 
 test "a seed that isn't a small whole number neither shows nor replaces the kept film" {
@@ -233,7 +233,7 @@ type Deed = set_heat | place_post | undo_or_redo | pause_or_play | leave_alone |
 data Work { heat: Int = 48, posts: List<Int> = [], is_paused: Bool = false }
 
 fn work_in(piece: Piece, is_paused: Bool) -> Work {
-  Work { heat: piece.heat, posts: piece.world.film.posts().map(post => Int(post)), is_paused }
+  Work { heat: piece.heat, posts: piece.world.oils.posts().map(post => Int(post)), is_paused }
 }
 
 // Returns whether it was work.
@@ -296,7 +296,7 @@ test "if what's kept can't be read, a fresh film starts" {
   for bad in [List<u8>(), good[..good.size / 2], [2] + good[1..]] {
     tab.store_file(key, bad)
     go_to(tab, "/")
-    expect tab.is_visible("Pause") and saved_piece(tab).world.film.posts().is_empty()
+    expect tab.is_visible("Pause") and saved_piece(tab).world.oils.posts().is_empty()
     expect not tab.is_visible(warning)
     tab.click("Pause")
     expect_kept(tab)
@@ -310,7 +310,7 @@ test "the page says so while the browser can't keep the film, playing or paused"
   place_post(tab, 300.0)
   wait(1s)
   earlier = saved_piece(tab).world
-  expect tab.is_visible(warning) and earlier.film.posts().size == 1
+  expect tab.is_visible(warning) and earlier.oils.posts().size == 1
   wait(6s)
   expect tab.is_visible(warning) and saved_piece(tab).world.age > earlier.age
   if each(false, true) {
@@ -320,7 +320,7 @@ test "the page says so while the browser can't keep the film, playing or paused"
 
   tab.set_storage_full(false)
   expect becomes_true(6s, () => not tab.is_visible(warning))
-  expect kept_by(tab)?.piece.world.film.posts() == earlier.film.posts()
+  expect kept_by(tab)?.piece.world.oils.posts() == earlier.oils.posts()
 }
 
 test "with no GPU only Save works, and it saves the kept film, which isn't lost" {

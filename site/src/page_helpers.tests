@@ -79,7 +79,7 @@ pub fn saved_piece(tab: BrowserTab) -> Piece {
   film_file.read(saved_file(tab)) else panic("Save writes a film")
 }
 
-pub fn post_count(tab: BrowserTab) -> Int { saved_piece(tab).world.film.posts().size }
+pub fn post_count(tab: BrowserTab) -> Int { saved_piece(tab).world.oils.posts().size }
 
 pub fn open_file(tab: BrowserTab, name: Str) {
   tab.type(css("input[type=file]"), name)

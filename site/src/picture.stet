@@ -8,7 +8,7 @@ import ./fittings { post_reach }
 import ./lattice { center_of }
 import ./lens { Lens }
 import ./marks { Marks }
-import ./oil
+import ./gloss
 import ./relief { Relief }
 import ./tools { Dab }
 import ./world { World }
@@ -27,10 +27,10 @@ pub fn draw(
 
   frame.render_to_screen(black, (edit pass) => {
     pass.camera = lens.camera
-    pass.fill(pixel => oil.color_at(relief, lens.on_film(pixel.uv), pixel_size))
+    pass.fill(pixel => gloss.color_at(relief, lens.on_film(pixel.uv), pixel_size))
     if shows_marks { draw_marks(edit pass, world.marks, lens, pixel_size) }
     pass.draw_quads(
-      gpu.Buffer.of(world.film.posts().map(post => center_of(post))),
+      gpu.Buffer.of(world.oils.posts().map(post => center_of(post))),
       :alpha,
       post => lens.square(post, post_reach),
       (pixel, _) => fittings.post(from_center(pixel, post_reach), pixel_size),

@@ -25,7 +25,7 @@ pub data Spot { level: F32, slope: Vec2, grain: Vec2, steepness: F32, warmth: F3
 
 // With a `freshness` of 1, nothing is left of the last frame, and with 0 that's drawn again.
 pub fn Relief.new(edit frame: Frame, world: World, freshness: F32) -> Relief {
-  gold = gpu.Buffer.of(world.film.gold)
+  gold = gpu.Buffer.of(world.oils.gold)
   levels = if world.sketch.is_blank() {
     draw_levels(edit frame, gold, gold, freshness)
   } else {

@@ -96,7 +96,7 @@ test "an Open lets go of the tool, and can be undone" {
   tab.finger_up()
   expect tab.value("Heat") == "7" and saved_piece(tab) == other
   tab.click("Undo")
-  expect tab.value("Heat") == "48" and saved_piece(tab).world.film.posts().size == 1
+  expect tab.value("Heat") == "48" and saved_piece(tab).world.oils.posts().size == 1
 }
 
 test "a saved film opens in another browser and window, and plays on just the same" {
@@ -156,7 +156,7 @@ test "the same work always saves the same bytes, and so does playing on from it"
 
   // The rest of the time is quicker to play without the page.
   var piece = film_file.read(file) else panic("Save writes a film")
-  expect piece.world.age == 594 and piece.world.film.posts().size == 11
+  expect piece.world.age == 594 and piece.world.oils.posts().size == 11
   for _ in 0..594 { piece.world.step(piece.heat) }
   tab.add_file("later.film", "", film_file.write(piece))
   open_file(tab, "later.film")

@@ -18,7 +18,7 @@ fn expect_oil_of(tab: BrowserTab, twin: World) {
       cell => cell % 7 == 0 and twin.marks.all.all(mark => (mark.at - center_of(cell)).length() > 4)
     )
     .filter(cell => twin.marks.ripples.all(ripple => (ripple.at - center_of(cell)).length() > 12))
-    .sorted_by(cell => twin.film.gold[cell])
+    .sorted_by(cell => twin.oils.gold[cell])
   for k in 0..10 {
     expect look_on_film(tab, center_of(cells[k])) == :ink
     expect look_on_film(tab, center_of(cells[cells.size - 1 - k])) == :gold
@@ -140,7 +140,7 @@ test "no flaws are marked among dots, where posts have been pulled" {
 
   // The rest of the time is quicker to play without the page.
   var pulled = saved_piece(tab).world
-  expect pulled.film.posts().is_empty()
+  expect pulled.oils.posts().is_empty()
   for _ in 0..30 * 60 {
     pulled.step(gentle_heat)
     expect pulled.marks.all.is_empty() and pulled.marks.ripples.is_empty()

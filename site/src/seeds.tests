@@ -6,7 +6,7 @@ import ./world { World }
 with test_tabs
 
 // With no GPU the film never plays, so Save gives it just as it opened.
-fn film_at(tab: BrowserTab, address: Str) -> World {
+fn world_at(tab: BrowserTab, address: Str) -> World {
   tab.visit(address)
   saved_piece(tab).world
 }
@@ -14,15 +14,15 @@ fn film_at(tab: BrowserTab, address: Str) -> World {
 test "each seed always opens the same film, and no other's, and a whole number's is as it was" {
   set_time_limit(600s)
   tab = open_blank_tab()
-  var films = List<World>()
+  var worlds = List<World>()
   for query in ["seed=tiger", "seed=lion", "seed=7.5", "seed=%E8%99%8E", "seed=%FF%", "a=1&seed"] {
-    film = film_at(tab, "/?{query}")
-    expect film == film_at(tab, "/?{query}") and not films.has(film)
-    films.push(film)
+    world = world_at(tab, "/?{query}")
+    expect world == world_at(tab, "/?{query}") and not worlds.has(world)
+    worlds.push(world)
   }
 
   for (text, seed) in [("007", 7), ("%2B7", 7), ("4294967303", 7), ("-1", 4294967295)] {
-    expect film_at(tab, "/?seed={text}") == World(u32(seed))
+    expect world_at(tab, "/?seed={text}") == World(u32(seed))
   }
 }
 

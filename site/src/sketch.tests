@@ -167,7 +167,7 @@ fn misses_after_a_second(edit studio: Studio) -> Int {
 
   // A post's pin hides the cells beside it.
   pinned =
-    Set.of(studio.piece.world.film.posts().flat_map(post => cells_within(center_of(post), 1.5)))
+    Set.of(studio.piece.world.oils.posts().flat_map(post => cells_within(center_of(post), 1.5)))
   cells = cells_within(middle, 400)
     .filter(cell => sketch.trace(cell).cover == full_cover and sketched[cell].abs() > 240)
     .filter(cell => not pinned.has(cell))

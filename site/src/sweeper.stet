@@ -1,7 +1,7 @@
-// Offers swaps to the film, one border after another. The film decides which to take.
+// Offers swaps at one border after another. oils.stet decides which are taken.
 import random
 import ./cost { Heat, capacity, contrast_weight }
-import ./film { Film, Trade }
+import ./oils { Oils, Trade }
 import ./lattice { Border, border_count, owner }
 import ./plate { Plate }
 import ./whole_cost
@@ -38,27 +38,27 @@ fn shuffled(seed: u32) -> List<Border> {
 }
 
 // Offers one swap at every border.
-pub fn Sweeper.sweep(edit self, edit film: Film, plate: Plate) {
-  claim film.total_gold() == old film.total_gold() and film.total_ink() == old film.total_ink()
-  claim film.has_posts_of(old film)
-  claim film.has_mixtures_of(old film)
-  claim if plate.is_cold() { whole_cost.of(film, plate) <= whole_cost.of(old film, plate) }
+pub fn Sweeper.sweep(edit self, edit oils: Oils, plate: Plate) {
+  claim oils.total_gold() == old oils.total_gold() and oils.total_ink() == old oils.total_ink()
+  claim oils.has_posts_of(old oils)
+  claim oils.has_mixtures_of(old oils)
+  claim if plate.is_cold() { whole_cost.of(oils, plate) <= whole_cost.of(old oils, plate) }
 
   var dice = @dice
   for border in @order {
     // Each swap keeps these four rules, and so the whole sweep does.
-    invariant film.total_gold() == old film.total_gold()
-      and film.total_ink() == old film.total_ink()
-    invariant film.has_posts_of(old film)
-    invariant film.has_mixtures_of(old film)
-    invariant if plate.is_cold() { whole_cost.of(film, plate) <= whole_cost.of(old film, plate) }
+    invariant oils.total_gold() == old oils.total_gold()
+      and oils.total_ink() == old oils.total_ink()
+    invariant oils.has_posts_of(old oils)
+    invariant oils.has_mixtures_of(old oils)
+    invariant if plate.is_cold() { whole_cost.of(oils, plate) <= whole_cost.of(old oils, plate) }
 
-    spec before = film
+    spec before = oils
 
     dice = dice *% 1664525 +% 1013904223
-    trade = propose(film.slope(plate, border), plate.heat(owner(border)), u8(dice >> 24))
-    film.try_swap(plate, border, trade, u16.wrap(dice >> 8))
-    proof whole_cost.follows_local_cost(before, film, plate, border)
+    trade = propose(oils.slope(plate, border), plate.heat(owner(border)), u8(dice >> 24))
+    oils.try_swap(plate, border, trade, u16.wrap(dice >> 8))
+    proof whole_cost.follows_local_cost(before, oils, plate, border)
   }
 
   @dice = dice

@@ -153,14 +153,14 @@ test "New film plays a different film each time, at the opening heat, and can be
   stroke(tab, [(300.0, 150.0)])
   tab.type("Heat", "160")
   before = saved_piece(tab)
-  var golds = List.filled(1, before.world.film.gold)
+  var golds = List.filled(1, before.world.oils.gold)
   for _ in 0..2 {
     pick(tab, "New film")
     expect counts_forks(tab) and card(tab)[2] == "0 pairs canceled" and tab.value("Heat") == "48"
     tab.click("Pause")
-    film = saved_piece(tab).world.film
-    expect film.posts().is_empty() and not golds.has(film.gold)
-    golds.push(film.gold)
+    oils = saved_piece(tab).world.oils
+    expect oils.posts().is_empty() and not golds.has(oils.gold)
+    golds.push(oils.gold)
   }
 
   for _ in 0..2 { tab.click("Undo") }
@@ -197,7 +197,7 @@ fn change_and_undo(tab: BrowserTab) {
   tab.click("Paint")
   stroke(tab, [(300.0, 440.0), (600.0, 440.0)])
   painted = saved_piece(tab)
-  expect fenced.world.film.posts().size > 10 and painted.world.film.gold != fenced.world.film.gold
+  expect fenced.world.oils.posts().size > 10 and painted.world.oils.gold != fenced.world.oils.gold
   for heat in [80, 120, 160] { tab.type("Heat", "{heat}") }
   expect card(tab) == ["Too hot to count", counts[2]]
 

@@ -2,7 +2,7 @@
 import bytes { Bytes }
 import shading { Vec2 }
 import ./cost { Drops, Heat, capacity, half_full, max_heat, max_lure }
-import ./film { Film }
+import ./oils { Oils }
 import ./flaws { Finder }
 import ./lattice { Cell, cell_at, cell_count, cells_within, center_of, is_within, neighbor }
 import ./marks { Marks }
@@ -23,7 +23,7 @@ pub fn is_melting(heat: Heat) -> Bool { heat >= melting_heat }
 const steps_per_survey = 12
 
 pub type World {
-  pub readonly film: Film,
+  pub readonly oils: Oils,
   pub readonly plate: Plate,
   pub readonly marks: Marks = Marks(),
   sweeper: Sweeper,
@@ -32,10 +32,11 @@ pub type World {
   pub readonly sketch: Sketch = Sketch(),
 }
 
-pub World is Bytes
+// A saved film knows each field by the name that it was first saved under.
+pub World is Bytes { oils as "film" }
 
 pub fn World.new(seed: u32) -> World {
-  var world = World { film: Film(half_full), plate: Plate(0), sweeper: Sweeper(seed) }
+  var world = World { oils: Oils(half_full), plate: Plate(0), sweeper: Sweeper(seed) }
 
   // A flash of heat upsets the perfect mixture, and a chill then starts it separating.
   for _ in 0..4 { world.sweep(max_heat) }
@@ -45,20 +46,20 @@ pub fn World.new(seed: u32) -> World {
 
 // Moves the world on by a sixtieth of a second.
 pub fn World.step(edit self, oven: Heat) {
-  claim @film.total_gold() == old @film.total_gold() and @film.total_ink() == old @film.total_ink()
-  claim @film.has_posts_of(old @film) and @plate.has_coats_of(old @plate)
-  claim @film.has_mixtures_of(old @film)
+  claim @oils.total_gold() == old @oils.total_gold() and @oils.total_ink() == old @oils.total_ink()
+  claim @oils.has_posts_of(old @oils) and @plate.has_coats_of(old @plate)
+  claim @oils.has_mixtures_of(old @oils)
   claim @sketch.is_blank()
   claim if oven >= melting_heat { @marks.canceled_pairs == old @marks.canceled_pairs }
 
   // With the heat off and the lamp's warmth gone, the film's cost doesn't rise.
   spec heated = (old @plate).with_oven(oven)
   claim if oven == 0 and (old @plate).has_no_warmth() {
-    whole_cost.of(@film, heated) <= whole_cost.of(old @film, heated)
+    whole_cost.of(@oils, heated) <= whole_cost.of(old @oils, heated)
   }
 
   // Every swap is judged at this heat, so that rule holds outside the lamp's patch too.
-  claim before Film.try_swap(_, plate, _, _, _) { identical(plate, heated) }
+  claim before Oils.try_swap(_, plate, _, _, _) { identical(plate, heated) }
   claim @plate.oven == oven and @plate.has_cooled_from(old @plate)
 
   // From here on, the oils themselves follow the grooves.
@@ -75,51 +76,51 @@ pub fn World.step(edit self, oven: Heat) {
 
 fn World.sweep(edit self, oven: Heat) {
   @plate.oven = oven
-  @sweeper.sweep(edit @film, @plate)
+  @sweeper.sweep(edit @oils, @plate)
 }
 
 fn World.survey(edit self) {
   claim every k, mark in old @marks.all {
     if mark.state != :canceled and @marks.all[k].state == :canceled {
-      has_stripes(@film, @plate, cell_at(mark.goal))
+      has_stripes(@oils, @plate, cell_at(mark.goal))
     }
   }
 
   // A post counts as gold, or a stripe would seem to fork around the ink that's trapped under one.
-  var gold = copy @film.gold
-  for post in @film.posts() { gold[post] = capacity }
-  @marks.follow(@finder.find(gold), at => not has_stripes(@film, @plate, cell_at(at)))
+  var gold = copy @oils.gold
+  for post in @oils.posts() { gold[post] = capacity }
+  @marks.follow(@finder.find(gold), at => not has_stripes(@oils, @plate, cell_at(at)))
 }
 
 // Only stripes have forks and loose ends.
-fn has_stripes(film: Film, plate: Plate, cell: Cell) -> Bool {
+fn has_stripes(oils: Oils, plate: Plate, cell: Cell) -> Bool {
   // A place that has one kind of paint all around it goes by that, whatever it holds itself.
   claim if every side in 0..6 {
-    not (capacity * 45 / 100 < film.mixture(neighbor(cell, side)) < capacity * 55 / 100)
+    not (capacity * 45 / 100 < oils.mixture(neighbor(cell, side)) < capacity * 55 / 100)
   } {
     not result
   }
 
   claim if every side in 0..6 {
-    capacity * 46 / 100 <= film.mixture(neighbor(cell, side)) <= capacity * 54 / 100
+    capacity * 46 / 100 <= oils.mixture(neighbor(cell, side)) <= capacity * 54 / 100
   } {
     result == not is_melting(plate.heat(cell))
   }
 
   // Paint can't get under a post, so a post goes by the cell beside it.
-  place = if film.is_post[cell] { neighbor(cell, 0) } else { cell }
-  not is_melting(plate.heat(cell)) and is_in_even_patch(film, place)
+  place = if oils.is_post[cell] { neighbor(cell, 0) } else { cell }
+  not is_melting(plate.heat(cell)) and is_in_even_patch(oils, place)
 }
 
 // A pulled post leaves a cell that missed the paint, so an odd one out goes by its neighbors. It
 // may have one like it, since two posts can touch across the film's edge.
-fn is_in_even_patch(film: Film, cell: Cell) -> Bool {
+fn is_in_even_patch(oils: Oils, cell: Cell) -> Bool {
   var even_neighbors = 0
   for side in 0..6 {
-    if is_even(film.mixture(neighbor(cell, side))) { even_neighbors += 1 }
+    if is_even(oils.mixture(neighbor(cell, side))) { even_neighbors += 1 }
   }
 
-  if is_even(film.mixture(cell)) { even_neighbors > 1 } else { even_neighbors >= 5 }
+  if is_even(oils.mixture(cell)) { even_neighbors > 1 } else { even_neighbors >= 5 }
 }
 
 fn is_even(mixture: Int) -> Bool { (mixture - half_full).abs() < capacity / 20 }
@@ -129,7 +130,7 @@ pub fn World.shown_gold(self, cell: Cell) -> Drops {
   spec trace = @sketch.trace(cell)
   spec lure = Int(@plate.lure(cell))
 
-  claim if @sketch.is_blank() or trace.cover == 0 { result == @film.gold[cell] }
+  claim if @sketch.is_blank() or trace.cover == 0 { result == @oils.gold[cell] }
 
   // Under the sketch, gold is drawn just where the plate attracts it, whatever the cell holds.
   claim if trace.cover == full_cover and trace.share == even_share {
@@ -141,7 +142,7 @@ pub fn World.shown_gold(self, cell: Cell) -> Drops {
     if lure > 0 { result > half_full } else { result < half_full }
   }
 
-  @sketch.trace(cell).shown_gold(@film.gold[cell], @plate.lure(cell))
+  @sketch.trace(cell).shown_gold(@oils.gold[cell], @plate.lure(cell))
 }
 
 pub fn World.touch(edit self, dab: Dab) {
@@ -167,16 +168,16 @@ pub fn World.touch(edit self, dab: Dab) {
 // All that has changed is this tool's to change, however often it has been used.
 pub spec fn World.differs_only_by(self, tool: Tool, earlier: World) -> Bool {
   identical(@marks, earlier.marks)
-    and @film.ties == earlier.film.ties
+    and @oils.ties == earlier.oils.ties
     and @plate.oven == earlier.plate.oven
     and (@plate.has_coats_of(earlier.plate) or tool is :post | :pull)
     and (identical(@sketch, earlier.sketch) or tool is :comb | :paint)
     and every cell in 0..cell_count {
-      (was_post, is_post) = (earlier.film.is_post[cell], @film.is_post[cell])
+      (was_post, is_post) = (earlier.oils.is_post[cell], @oils.is_post[cell])
       added_warmth = Int(@plate.warmth[cell]) - earlier.plate.warmth[cell]
       added_cover = Int(@sketch.trace(cell).cover) - earlier.sketch.trace(cell).cover
       (is_post == was_post or tool == (if is_post { :post } else { :pull }))
-        and (@film.gold[cell] == earlier.film.gold[cell] or (tool == :paint and not is_post))
+        and (@oils.gold[cell] == earlier.oils.gold[cell] or (tool == :paint and not is_post))
         and (added_warmth == 0 or (tool == :warm and added_warmth > 0))
         and (@plate.lure(cell) == earlier.plate.lure(cell) or tool == :comb)
         and (added_cover == 0 or (tool == :comb and added_cover > 0))
@@ -190,40 +191,40 @@ pub spec fn World.shows_dab(self, dab: Dab, earlier: World) -> Bool {
   })
     and match dab.tool {
       :post => every cell in 0..cell_count {
-        is_new = cell == cell_at(dab.at) and has_room(earlier.film, dab.at)
-        @film.is_post[cell] == (earlier.film.is_post[cell] or is_new)
+        is_new = cell == cell_at(dab.at) and has_room(earlier.oils, dab.at)
+        @oils.is_post[cell] == (earlier.oils.is_post[cell] or is_new)
       }
-      :pull => every cell in cells_within(dab.at, dab.tool.radius) { not @film.is_post[cell] }
+      :pull => every cell in cells_within(dab.at, dab.tool.radius) { not @oils.is_post[cell] }
       :paint => every cell in cells_within(dab.at, dab.tool.radius) {
-        @film.is_post[cell] or @film.is_painted(cell, capacity * dab.paint / 100)
+        @oils.is_post[cell] or @oils.is_painted(cell, capacity * dab.paint / 100)
       }
       :comb | :warm => true
     }
 }
 
 spec fn World.is_same_at(self, cell: Cell, earlier: World) -> Bool {
-  @film.gold[cell] == earlier.film.gold[cell]
-    and @film.is_post[cell] == earlier.film.is_post[cell]
+  @oils.gold[cell] == earlier.oils.gold[cell]
+    and @oils.is_post[cell] == earlier.oils.is_post[cell]
     and @plate.warmth[cell] == earlier.plate.warmth[cell]
     and @plate.lure(cell) == earlier.plate.lure(cell)
     and @sketch.trace(cell) == earlier.sketch.trace(cell)
 }
 
 // The place is on the film, and no post is near enough for their coats to touch.
-spec fn has_room(film: Film, at: Vec2) -> Bool {
+spec fn has_room(oils: Oils, at: Vec2) -> Bool {
   is_within(cell_at(at), at, 1)
     and every near in cells_within(center_of(cell_at(at)), coat_radius * 2) {
-      not film.is_post[near]
+      not oils.is_post[near]
     }
 }
 
 fn World.paint(edit self, cells: [Cell], percent: Percent) {
-  claim @film.is_post == old @film.is_post
+  claim @oils.is_post == old @oils.is_post
   claim every cell in cells {
-    @film.is_post[cell] or @film.is_painted(cell, capacity * percent / 100)
+    @oils.is_post[cell] or @oils.is_painted(cell, capacity * percent / 100)
   }
 
-  for cell in cells { @film.paint(cell, Drops(capacity * percent / 100)) }
+  for cell in cells { @oils.paint(cell, Drops(capacity * percent / 100)) }
   @sketch.paint(cells, percent)
 }
 
@@ -232,17 +233,17 @@ fn World.place_post(edit self, at: Vec2) {
   cell = cell_at(at)
   is_on_film = (center_of(cell) - at).length() <= 1
   if not is_on_film { return }
-  if cells_within(center_of(cell), coat_radius * 2).any(near => @film.is_post[near]) { return }
-  @film.set_post(cell, true)
+  if cells_within(center_of(cell), coat_radius * 2).any(near => @oils.is_post[near]) { return }
+  @oils.set_post(cell, true)
   @plate.set_coat(cell, true)
 }
 
 fn World.pull_posts(edit self, cells: [Cell]) {
-  claim @film.gold == old @film.gold
+  claim @oils.gold == old @oils.gold
 
   for cell in cells {
-    if not @film.is_post[cell] { continue }
-    @film.set_post(cell, false)
+    if not @oils.is_post[cell] { continue }
+    @oils.set_post(cell, false)
     @plate.set_coat(cell, false)
   }
 }

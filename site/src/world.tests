@@ -80,9 +80,9 @@ fn marks_under_stroke(world: World) -> List<marks.Mark> {
 
 test "paint hides the flaws at posts too" {
   var world = World(7)
-  for flaw in world.finder.find(world.film.gold) { world.place_post(flaw.at) }
+  for flaw in world.finder.find(world.oils.gold) { world.place_post(flaw.at) }
   world.survey()
-  expect world.marks.all.any(mark => world.film.is_post[cell_at(mark.goal)])
+  expect world.marks.all.any(mark => world.oils.is_post[cell_at(mark.goal)])
   world.paint(cells_within(middle, 400), 41)
   world.survey()
   expect flaw_count(world) == 0
@@ -100,8 +100,8 @@ const smallest_dot = 7
 // Whether a dab has at least two dots' worth of each oil, well inside its rim.
 fn has_pattern(world: World, at: Vec2) -> Bool {
   cells = cells_within(at, 10)
-  cells.count(cell => world.film.gold[cell] > half_full + 40) >= 2 * smallest_dot
-    and cells.count(cell => world.film.gold[cell] < half_full - 40) >= 2 * smallest_dot
+  cells.count(cell => world.oils.gold[cell] > half_full + 40) >= 2 * smallest_dot
+    and cells.count(cell => world.oils.gold[cell] < half_full - 40) >= 2 * smallest_dot
 }
 
 test "every share that can be painted settles into stripes or dots" {
@@ -114,7 +114,7 @@ test "every share that can be painted settles into stripes or dots" {
 
   play_seconds(edit world, 10)
   for share in shares {
-    expect world.film.mixture(cell_at(place_for(share))) == 2048 * share / 100
+    expect world.oils.mixture(cell_at(place_for(share))) == 2048 * share / 100
   }
 
   expect shares.filter(share => not has_pattern(world, place_for(share))) == []
@@ -122,7 +122,7 @@ test "every share that can be painted settles into stripes or dots" {
 
 // A world that's quick to make, since its oils haven't begun to separate.
 pub fn blank() -> World {
-  World { film: Film(half_full), plate: Plate(0), sweeper: Sweeper(1) }
+  World { oils: Oils(half_full), plate: Plate(0), sweeper: Sweeper(1) }
 }
 
 test "a tap anywhere on the film has a cell under it, even at the very edge" {
@@ -139,7 +139,7 @@ test "a tap that's off the film, or nowhere, places no post" {
   nowhere = F32(-1).sqrt()
   at = each(vec2(-3, 50), vec2(309, 50), vec2(50, -3), vec2(50, 188), vec2(nowhere, nowhere))
   world.touch(Dab { tool: :post, at })
-  expect world.film.posts().is_empty()
+  expect world.oils.posts().is_empty()
 }
 
 // These are all in one corner of the film, so that taps are often close together.
@@ -161,7 +161,7 @@ test "posts and their coats agree with a plain list of places" (taps: List<Tap>)
       places.push(center)
     }
 
-    posts = world.film.posts().map(post => center_of(post))
+    posts = world.oils.posts().map(post => center_of(post))
     expect posts.size == places.size and places.all(place => posts.has(place))
   }
 
@@ -177,8 +177,8 @@ test "paint hides flaws from 45% down and from 55% up, and heat does from 112 up
   cell = cell_at(middle)
   for share in least_gold..=most_gold {
     world.paint(cells_within(middle, 3), Percent(share))
-    expect has_stripes(world.film, Plate(111), cell) == (45 < share < 55)
-    expect not has_stripes(world.film, Plate(112), cell)
+    expect has_stripes(world.oils, Plate(111), cell) == (45 < share < 55)
+    expect not has_stripes(world.oils, Plate(112), cell)
   }
 }
 
@@ -205,7 +205,7 @@ test "flaws are hidden just as if there had been no posts, whenever they came an
     }
 
     for cell in cells_within(vec2(0, 51), 6) + cells_within(vec2(306, 51), 6) {
-      expect has_stripes(world.film, world.plate, cell) == not is_for_dots
+      expect has_stripes(world.oils, world.plate, cell) == not is_for_dots
     }
   }
 }
@@ -215,7 +215,7 @@ test "a dab of paint hides flaws right up to its rim, and no further" (x: u8, y:
   at = middle + vec2(F32(x), F32(y)) / 256
   world.touch(Dab { tool: :paint, at, paint: 41 })
   for cell in cells_within(at, 20) {
-    expect has_stripes(world.film, world.plate, cell) == not is_near(center_of(cell), at, 17)
+    expect has_stripes(world.oils, world.plate, cell) == not is_near(center_of(cell), at, 17)
   }
 }
 
@@ -223,7 +223,7 @@ test "a stripe doesn't seem to fork around the ink that's trapped under a post" 
   var world = blank()
   for cell in 0..cell_count {
     is_gold = (center_of(cell).y - middle.y).abs() < 2 and cell != cell_at(middle)
-    world.film.paint(cell, if is_gold { 1110 } else { 940 })
+    world.oils.paint(cell, if is_gold { 1110 } else { 940 })
   }
 
   world.survey()
@@ -250,7 +250,7 @@ test "flaws are hidden and found again in the very step that the heat crosses me
 // Any change in any cell's gold would change this.
 fn checksum(world: World) -> Int {
   var sum = 0
-  for gold in world.film.gold { sum = (sum * 31 + gold) % 1_000_000_007 }
+  for gold in world.oils.gold { sum = (sum * 31 + gold) % 1_000_000_007 }
   sum
 }
 
@@ -279,7 +279,7 @@ fn recast(share: Percent) -> World {
 fn scarcer_cover(world: World, share: Percent) -> Int {
   cells = cells_within(middle, 60)
   sign = if share < 50 { 1 } else { -1 }
-  100 * cells.count(cell => sign * (Int(world.film.gold[cell]) - half_full) > 40) / cells.size
+  100 * cells.count(cell => sign * (Int(world.oils.gold[cell]) - half_full) > 40) / cells.size
 }
 
 test "a film that's painted all over with either end of the slider has dots after it's melted" {
@@ -305,9 +305,9 @@ pub fn with_counts(age: Int, canceled_pairs: Int) -> World {
   World { ..blank(), age, marks: marks.with_pairs(canceled_pairs) }
 }
 
-// A World's fields from before it had a sketch.
+// A World's fields from before it had a sketch, under the names that they had then.
 pub data OldWorld {
-  film: Film,
+  film: Oils,
   plate: Plate,
   marks: Marks,
   sweeper: Sweeper,
@@ -316,13 +316,13 @@ pub data OldWorld {
 }
 
 pub fn as_old(world: World) -> OldWorld {
-  World { film, plate, marks, sweeper, finder, age, .. } = world
-  OldWorld { film, plate, marks, sweeper, finder, age }
+  World { oils, plate, marks, sweeper, finder, age, .. } = world
+  OldWorld { film: oils, plate, marks, sweeper, finder, age }
 }
 
 // A world with no sketch, whose oils really are as this one's are drawn.
 pub fn with_sketch_as_oil(world: World) -> World {
   var real = blank()
-  for cell in 0..cell_count { real.film.paint(cell, world.shown_gold(cell)) }
+  for cell in 0..cell_count { real.oils.paint(cell, world.shown_gold(cell)) }
   real
 }

@@ -1,5 +1,6 @@
-// The film of oil, and the swap that's the only way for oil to move in it. Other modules can't
-// write a Film's fields, so the claims here hold whatever they ask for.
+// A film's oils, with their ties and the posts that stand in them, and the swap that's the only way
+// for oil to move. Other modules can't write these fields, so the claims here hold whatever they
+// ask for.
 import bytes { Bytes }
 import ./cost { Drops, Ties, capacity, contrast_weight, max_ties, tie_weight }
 import ./lattice { Border, Cell, Side, border_count, cell_count, neighbor, owner, partner }
@@ -9,42 +10,42 @@ import ./plate { Plate }
 // they go the other way.
 pub type Trade = Int where -capacity <= it <= capacity
 
-pub type Film {
+pub type Oils {
   pub readonly gold: List<Drops>,
   pub readonly ties: List<Ties>,
   pub readonly is_post: List<Bool>,
 } where gold.size == cell_count and ties.size == border_count and is_post.size == cell_count
 
-pub Film is Bytes
+pub Oils is Bytes
 
-// A perfectly mixed film, with this much gold in every cell.
-pub fn Film.new(gold: Drops) -> Film {
+// A perfect mixture, with this much gold in every cell.
+pub fn Oils.new(gold: Drops) -> Oils {
   claim every cell in 0..cell_count { result.mixture(cell) == gold and not result.is_post[cell] }
 
-  Film {
+  Oils {
     gold: List.filled(cell_count, gold),
     ties: List.filled(border_count, 0),
     is_post: List.filled(cell_count, false),
   }
 }
 
-pub spec fn Film.total_gold(self) -> Int { @gold.sum(gold => Int(gold)) }
+pub spec fn Oils.total_gold(self) -> Int { @gold.sum(gold => Int(gold)) }
 
-pub spec fn Film.total_ink(self) -> Int { @gold.sum(gold => capacity - Int(gold)) }
+pub spec fn Oils.total_ink(self) -> Int { @gold.sum(gold => capacity - Int(gold)) }
 
 // No post has come, gone or moved, and the oil under each is as it was.
-pub spec fn Film.has_posts_of(self, earlier: Film) -> Bool {
+pub spec fn Oils.has_posts_of(self, earlier: Oils) -> Bool {
   @is_post == earlier.is_post
     and every cell in 0..cell_count { not @is_post[cell] or @gold[cell] == earlier.gold[cell] }
 }
 
 // Every drop is still tied to the cell that it was.
-pub spec fn Film.has_mixtures_of(self, earlier: Film) -> Bool {
+pub spec fn Oils.has_mixtures_of(self, earlier: Oils) -> Bool {
   every cell in 0..cell_count { @mixture(cell) == earlier.mixture(cell) }
 }
 
 // Nothing has changed but a border's ties, and the two cells that share it.
-pub spec fn Film.differs_only_at(self, border: Border, earlier: Film) -> Bool {
+pub spec fn Oils.differs_only_at(self, border: Border, earlier: Oils) -> Bool {
   (every other in 0..border_count { other == border or @ties[other] == earlier.ties[other] })
     and every cell in 0..cell_count {
       cell == owner(border) or cell == partner(border) or @gold[cell] == earlier.gold[cell]
@@ -53,7 +54,7 @@ pub spec fn Film.differs_only_at(self, border: Border, earlier: Film) -> Bool {
 
 // The gold that a cell would hold if every tie were slack. Swaps don't change it, so a painted
 // mixture stays where it was painted.
-pub fn Film.mixture(self, cell: Cell) -> Int {
+pub fn Oils.mixture(self, cell: Cell) -> Int {
   var gold = Int(@gold[cell])
   for side in 0..3 {
     gold += Int(@ties[lattice.border_on(cell, side)])
@@ -64,14 +65,14 @@ pub fn Film.mixture(self, cell: Cell) -> Int {
 }
 
 // The cell has this mixture, or else it has no more of one oil to give up.
-pub spec fn Film.is_painted(self, cell: Cell, mixture: Int) -> Bool {
+pub spec fn Oils.is_painted(self, cell: Cell, mixture: Int) -> Bool {
   @mixture(cell) == mixture
     or (@mixture(cell) > mixture and @gold[cell] == 0)
     or (@mixture(cell) < mixture and @gold[cell] == capacity)
 }
 
 // Pours one oil into a cell in place of the other, to make this its mixture.
-pub fn Film.paint(edit self, cell: Cell, mixture: Drops) {
+pub fn Oils.paint(edit self, cell: Cell, mixture: Drops) {
   claim @is_post[cell] or @is_painted(cell, mixture)
   claim @has_posts_of(old self) and @ties == old @ties
   claim every other in 0..cell_count { other == cell or @gold[other] == (old @gold)[other] }
@@ -80,7 +81,7 @@ pub fn Film.paint(edit self, cell: Cell, mixture: Drops) {
   @gold[cell] = Drops((Int(@gold[cell]) + mixture - @mixture(cell)).clamp(0, capacity))
 }
 
-pub fn Film.posts(self) -> List<Cell> {
+pub fn Oils.posts(self) -> List<Cell> {
   claim every cell in 0..cell_count { result.has(cell) == @is_post[cell] }
 
   var posts = List<Cell>()
@@ -91,7 +92,7 @@ pub fn Film.posts(self) -> List<Cell> {
   posts
 }
 
-pub fn Film.set_post(edit self, cell: Cell, is_there: Bool) {
+pub fn Oils.set_post(edit self, cell: Cell, is_there: Bool) {
   claim @is_post[cell] == is_there
   claim every other in 0..cell_count { other == cell or @is_post[other] == (old @is_post)[other] }
   claim @gold == old @gold and @ties == old @ties
@@ -100,7 +101,7 @@ pub fn Film.set_post(edit self, cell: Cell, is_there: Bool) {
 }
 
 // Every part of the film's cost that a swap across this border can change.
-pub spec fn Film.local_cost(self, plate: Plate, border: Border) -> Int {
+pub spec fn Oils.local_cost(self, plate: Plate, border: Border) -> Int {
   (giver, taker) = (owner(border), partner(border))
   counted_twice = cost.of_contrast(@gold[giver], @gold[taker])
   @cost_around(plate, giver)
@@ -109,7 +110,7 @@ pub spec fn Film.local_cost(self, plate: Plate, border: Border) -> Int {
     + cost.of_ties(@ties[border])
 }
 
-spec fn Film.cost_around(self, plate: Plate, cell: Cell) -> Int {
+spec fn Oils.cost_around(self, plate: Plate, cell: Cell) -> Int {
   cost.of_cell(@gold[cell], plate.heat(cell), plate.lure(cell))
     + cost.of_contrast(@gold[cell], @gold[neighbor(cell, 0)])
     + cost.of_contrast(@gold[cell], @gold[neighbor(cell, 1)])
@@ -121,7 +122,7 @@ spec fn Film.cost_around(self, plate: Plate, cell: Cell) -> Int {
 
 // Makes the trade if it doesn't raise the local cost. Warm cells also put up with a rise, by more
 // the warmer they are and the greater their `luck`.
-pub inline fn Film.try_swap(edit self, plate: Plate, border: Border, trade: Trade, luck: u16) {
+pub inline fn Oils.try_swap(edit self, plate: Plate, border: Border, trade: Trade, luck: u16) {
   spec is_cold = plate.heat(owner(border)) == 0 and plate.heat(partner(border)) == 0
 
   claim @total_gold() == old @total_gold() and @total_ink() == old @total_ink()
@@ -145,28 +146,28 @@ pub inline fn Film.try_swap(edit self, plate: Plate, border: Border, trade: Trad
   if @rise(plate, border, trade) <= heat * heat * 64 * luck { @swap(border, trade) }
 }
 
-spec fn Film.has_traded(self, border: Border, trade: Trade, earlier: Film) -> Bool {
+spec fn Oils.has_traded(self, border: Border, trade: Trade, earlier: Oils) -> Bool {
   @gold[owner(border)] == earlier.gold[owner(border)] - trade
     and @gold[partner(border)] == earlier.gold[partner(border)] + trade
 }
 
-spec fn Film.is_no_dearer(self, plate: Plate, border: Border, trade: Trade) -> Bool {
+spec fn Oils.is_no_dearer(self, plate: Plate, border: Border, trade: Trade) -> Bool {
   require @can_swap(border, trade)
 
   @swapped(border, trade).local_cost(plate, border) <= @local_cost(plate, border)
 }
 
 // Only proofs use this, since they can't call a function that edits.
-fn Film.swapped(self, border: Border, trade: Trade) -> Film {
+fn Oils.swapped(self, border: Border, trade: Trade) -> Oils {
   proved require @can_swap(border, trade)
 
-  var film = self
-  film.swap(border, trade)
-  film
+  var oils = self
+  oils.swap(border, trade)
+  oils
 }
 
 // Neither cell is a post, and both have the drops to give.
-inline fn Film.can_swap(self, border: Border, trade: Trade) -> Bool {
+inline fn Oils.can_swap(self, border: Border, trade: Trade) -> Bool {
   (giver, taker) = (owner(border), partner(border))
   not @is_post[giver]
     and not @is_post[taker]
@@ -175,7 +176,7 @@ inline fn Film.can_swap(self, border: Border, trade: Trade) -> Bool {
     and -max_ties <= Int(@ties[border]) + trade <= max_ties
 }
 
-inline fn Film.swap(edit self, border: Border, trade: Trade) {
+inline fn Oils.swap(edit self, border: Border, trade: Trade) {
   proved require @can_swap(border, trade)
 
   (giver, taker) = (owner(border), partner(border))
@@ -185,7 +186,7 @@ inline fn Film.swap(edit self, border: Border, trade: Trade) {
 }
 
 // How much a trade would add to the local cost, with the squares multiplied out.
-inline fn Film.rise(self, plate: Plate, border: Border, trade: Trade) -> Int {
+inline fn Oils.rise(self, plate: Plate, border: Border, trade: Trade) -> Int {
   proved require @can_swap(border, trade)
   claim result == @swapped(border, trade).local_cost(plate, border) - @local_cost(plate, border)
 
@@ -200,7 +201,7 @@ inline fn Film.rise(self, plate: Plate, border: Border, trade: Trade) -> Int {
 }
 
 // How the cost around a cell rises when it gains gold from its neighbor on one side.
-proof fn rise_around(before: Film, after: Film, plate: Plate, cell: Cell, side: Side, gain: Trade) {
+proof fn rise_around(before: Oils, after: Oils, plate: Plate, cell: Cell, side: Side, gain: Trade) {
   require after.gold[cell] == before.gold[cell] + gain
   require every k in 0..6 {
     after.gold[neighbor(cell, k)]
@@ -213,7 +214,7 @@ proof fn rise_around(before: Film, after: Film, plate: Plate, cell: Cell, side: 
     == before.rise_in_cell(plate, cell, gain) + contrast_weight * gain * (2 * lead + 9 * gain)
 }
 
-inline fn Film.rise_in_cell(self, plate: Plate, cell: Cell, gain: Trade) -> Int {
+inline fn Oils.rise_in_cell(self, plate: Plate, cell: Cell, gain: Trade) -> Int {
   proved require 0 <= Int(@gold[cell]) + gain <= capacity
 
   (gold, heat, lure) = (@gold[cell], plate.heat(cell), plate.lure(cell))
@@ -221,7 +222,7 @@ inline fn Film.rise_in_cell(self, plate: Plate, cell: Cell, gain: Trade) -> Int 
 }
 
 // About how much the local cost rises for the first drop that's traded across a border.
-pub inline fn Film.slope(self, plate: Plate, border: Border) -> Int {
+pub inline fn Oils.slope(self, plate: Plate, border: Border) -> Int {
   (giver, taker) = (owner(border), partner(border))
   cost.slope_of_cell(@gold[taker], plate.heat(taker), plate.lure(taker))
     - cost.slope_of_cell(@gold[giver], plate.heat(giver), plate.lure(giver))
@@ -229,13 +230,13 @@ pub inline fn Film.slope(self, plate: Plate, border: Border) -> Int {
 }
 
 // The part of the slope that comes from contrast and from ties.
-inline fn Film.slope_between_cells(self, border: Border) -> Int {
+inline fn Oils.slope_between_cells(self, border: Border) -> Int {
   2 * contrast_weight * (
     @lead_over_neighbors(partner(border)) - @lead_over_neighbors(owner(border))
   ) + 2 * tie_weight * Int(@ties[border])
 }
 
-inline fn Film.lead_over_neighbors(self, cell: Cell) -> Int {
+inline fn Oils.lead_over_neighbors(self, cell: Cell) -> Int {
   6 * Int(@gold[cell])
     - @gold[neighbor(cell, 0)]
     - @gold[neighbor(cell, 1)]
