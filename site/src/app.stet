@@ -8,16 +8,17 @@ import router
 import shading { Vec2, vec2 }
 import widgets/shortcuts
 import ./controls { Dock }
-import ./oils { Oils }
+import ./film { Film, Setting }
 import ./film_file
 import ./hand { Hand }
 import ./keeper { Kept }
 import ./legend { Legend }
 import ./lens { Lens }
+import ./oils { Oils }
 import ./picture
 import ./relief { calm_freshness }
 import ./status { Status }
-import ./studio { Piece, Setting, Studio, out_of_sight }
+import ./studio { Studio, out_of_sight }
 import ./tally { Tally }
 import ./toolbar { Command, Toolbar }
 import ./tools { Tool }
@@ -178,9 +179,7 @@ fn seed_of(text: Str) -> u32 {
   if text.to_int() is some(number) { u32.wrap(number) } else { crc.crc32(0, text) }
 }
 
-fn fresh_film(seed: u32) -> Kept {
-  Kept { piece: Piece { world: World(seed) }, is_paused: false }
-}
+fn fresh_film(seed: u32) -> Kept { Kept { film: Film { world: World(seed) }, is_paused: false } }
 
 fn random_seed() -> u32 { u32(Random.below(1_000_000_000)) }
 
@@ -203,8 +202,8 @@ task work {
   // There's only ever one studio, so nothing that a person has made in it is thrown away.
   claim Studio.new.calls.size <= 1
 
-  Kept { piece, is_paused } = await first_film()
-  var studio = Studio(piece, is_paused)
+  Kept { film, is_paused } = await first_film()
+  var studio = Studio(film, is_paused)
   @is_loading = false
   show(studio, 1)
   loop {
@@ -212,7 +211,7 @@ task work {
     await until not @requests.is_empty() or keeper.is_due
     for request in replace(edit @requests, []) { carry_out(edit studio, request) }
     if keeper.is_due {
-      keeper.keep(studio.piece, studio.is_paused, studio.is_in_stroke)
+      keeper.keep(studio.film, studio.is_paused, studio.is_in_stroke)
     }
   }
 }
@@ -253,7 +252,7 @@ fn obey(edit studio: Studio, command: Command) {
     :redo => studio.redo()
     :new_film => start_afresh(edit studio)
     :picture => return take_picture(studio)
-    :save => return save(studio.piece)
+    :save => return save(studio.film)
   }
 
   show_change(studio)
@@ -261,12 +260,12 @@ fn obey(edit studio: Studio, command: Command) {
 
 // The first step counts the new film's flaws, so that the card has them at once.
 fn start_afresh(edit studio: Studio) {
-  studio.bring_in(fresh_film(random_seed()).piece, false)
+  studio.bring_in(fresh_film(random_seed()).film, false)
   studio.step()
 }
 
-fn save(piece: Piece) {
-  Files.download(Files.from_bytes("oils.film", "application/octet-stream", film_file.write(piece)))
+fn save(film: Film) {
+  Files.download(Files.from_bytes("oils.film", "application/octet-stream", film_file.write(film)))
 }
 
 // Draws the last frame again, without the tool, on a canvas that the next frame won't draw over.
@@ -276,7 +275,7 @@ fn take_picture(studio: Studio) {
   sheet.width = canvas.width
   sheet.height = canvas.height
   freshness: F32 = if studio.is_paused { 1 } else { 0 }
-  picture.draw(sheet, lens_of(canvas), studio.piece.world, none, controls.shows_marks, freshness)
+  picture.draw(sheet, lens_of(canvas), studio.film.world, none, controls.shows_marks, freshness)
   download_picture(sheet)
 }
 
@@ -303,12 +302,12 @@ action read_chosen(file: File) {
 }
 
 fn open(edit studio: Studio, contents: [u8]) {
-  piece = film_file.read(contents) else {
+  film = film_file.read(contents) else {
     @was_file_refused = true
     return
   }
 
-  studio.bring_in(piece, true)
+  studio.bring_in(film, true)
   show_change(studio)
 }
 
@@ -329,9 +328,9 @@ fn show(studio: Studio, freshness: F32) {
   canvas = @screen else return
   graphics.resize_to_display(canvas)
   lens = lens_of(canvas)
-  @tally = Tally.of(studio.piece.world, lens)
+  @tally = Tally.of(studio.film.world, lens)
   if @has_gpu != true { return }
-  picture.draw(canvas, lens, studio.piece.world, studio.hand.dab, controls.shows_marks, freshness)
+  picture.draw(canvas, lens, studio.film.world, studio.hand.dab, controls.shows_marks, freshness)
 }
 
 fn lens_of(canvas: HTMLCanvasElement) -> Lens {

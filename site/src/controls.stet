@@ -1,7 +1,7 @@
 // The dock of tools and settings.
 import icons { Icon }
 import ./cost { Heat }
-import ./studio { Setting, hottest_setting }
+import ./film { Setting, hottest_setting }
 import ./tools { Percent, Tool, least_gold, most_gold }
 import ./world { is_melting }
 

@@ -13,7 +13,7 @@ fn use_each_tool(edit world: World, y: F32) {
 // This is saved between surveys, with warmth, grooves and flashes that have yet to fade.
 test "a film that's read back goes on exactly as the one that was saved" {
   set_time_limit(120s)
-  var saved = Piece { world: World(7), heat: 60 }
+  var saved = Film { world: World(7), heat: 60 }
   for _ in 0..100 { saved.world.step(48) }
   use_each_tool(edit saved.world, 50)
   expect not saved.world.marks.ripples.is_empty()
@@ -31,20 +31,20 @@ test "a film that's read back goes on exactly as the one that was saved" {
   expect opened == saved
 }
 
-data OldPiece { world: OldWorld, heat: Heat }
-OldPiece is Bytes
+data OldFilm { world: OldWorld, heat: Heat }
+OldFilm is Bytes
 
 test "a film that was saved before there were sketches still opens" {
   var world = World(7)
   use_each_tool(edit world, 50)
   world.step(48)
-  body = bytes.encode(OldPiece { world: as_old(world), heat: 60 })
+  body = bytes.encode(OldFilm { world: as_old(world), heat: 60 })
 
   // These are the size and the checksum of the file that the page wrote for this film back then.
   var file = List<u8>()
   file.put_be32(2_349_704_151)
   file.extend(body)
-  expect file.size == 878_811 and read(file) == Piece { world, heat: 60 }
+  expect file.size == 878_811 and read(file) == Film { world, heat: 60 }
 }
 
 test "a film that's sketched all over reads back, and is well under 2 MB" {
@@ -55,13 +55,13 @@ test "a film that's sketched all over reads back, and is well under 2 MB" {
   }
 
   world.touch(Dab { tool: :paint, at: vec2(50, 50) })
-  file = write(Piece { world })
-  expect read(file) == Piece { world }
-  expect file.size - write(Piece { world: blank() }).size < 300_000
+  file = write(Film { world })
+  expect read(file) == Film { world }
+  expect file.size - write(Film { world: blank() }).size < 300_000
 }
 
 test "a file that's cut short, added to or changed isn't a film" {
-  file = write(Piece { world: blank() })
+  file = write(Film { world: blank() })
   expect read(file) is not none
   for size in [0, 3, 4, 5, file.size / 2, file.size - 1] { expect read(file[..size]) is none }
   expect read(file + [0]) is none
@@ -81,7 +81,7 @@ test "other bytes aren't a film, even with the right checksum" (body: List<u8>) 
 
 test "a film with made-up counts is refused" {
   (age, pairs) = each((Int.max_value(), 0), (-1, 0), (0, Int.max_value()), (0, -1))
-  expect read(write(Piece { world: with_counts(age, pairs) })) is none
+  expect read(write(Film { world: with_counts(age, pairs) })) is none
 }
 
 // Marks are all that vary much in size, and a film has the most as it cools from melting.
@@ -94,6 +94,6 @@ test "a film that's crowded with posts and marks is well under 2 MB" {
 
   for oven in [160, 111, 160, 0] {
     for _ in 0..25 { world.step(Heat(oven)) }
-    expect write(Piece { world }).size < 1_100_000
+    expect write(Film { world }).size < 1_100_000
   }
 }

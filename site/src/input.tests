@@ -4,7 +4,7 @@ import test_tabs { BrowserTab, TestColor, css, wait }
 import ./lattice { center_of }
 import ./lens { Lens }
 import ./page_helpers {
-  canvas, open_page, open_unmarked, post_count, posts_among, posts_in_row, saved_piece, stand_back,
+  canvas, open_page, open_unmarked, post_count, posts_among, posts_in_row, saved_film, stand_back,
   stroke,
 }
 import ./tools { Tool }
@@ -104,8 +104,7 @@ test "a post can be placed with the keyboard alone" {
 
 // In the large window there's a post within 3 pixels of each of these, and no other.
 fn expect_posts_near(tab: BrowserTab, pixels: [Vec2]) {
-  posts =
-    saved_piece(tab).world.oils.posts().map(post => pixel_of(center_of(post), vec2(1100, 680)))
+  posts = saved_film(tab).world.oils.posts().map(post => pixel_of(center_of(post), vec2(1100, 680)))
   expect posts.size == pixels.size
   for k, pixel in pixels { expect (posts[k] - pixel).length() <= 3 }
 }

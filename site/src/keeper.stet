@@ -5,8 +5,8 @@
 import browser
 import codec
 import worker
+import ./film { Film }
 import ./film_file
-import ./studio { Piece }
 
 const key = "film"
 
@@ -27,7 +27,7 @@ const longest_holdup = 5s
 // too.
 const no_work = "film"
 
-pub data Kept { piece: Piece, is_paused: Bool }
+pub data Kept { film: Film, is_paused: Bool }
 
 pub var has_failed = false
 
@@ -90,7 +90,7 @@ pub fn note_frame(is_paused: Bool) {
 }
 
 // A stroke that isn't over is work too.
-pub action keep(piece: Piece, is_paused: Bool, is_in_stroke: Bool) {
+pub action keep(film: Film, is_paused: Bool, is_in_stroke: Bool) {
   queue if running
 
   if @has_unstamped_work or is_in_stroke { @stamps.push(codec.hex(Random.bytes(16))) }
@@ -98,15 +98,15 @@ pub action keep(piece: Piece, is_paused: Bool, is_in_stroke: Bool) {
   (@is_unfinished, @kept_at) = (true, Clock.monotonic())
 
   // Packing takes as long as several steps, so it's only done here if there's no worker to be had.
-  contents = await pack_in_worker(piece, is_paused) else pack(piece, is_paused)
+  contents = await pack_in_worker(film, is_paused) else pack(film, is_paused)
   await write(contents)
   await sleep(rest)
 }
 
-fn pack_in_worker(piece: Piece, is_paused: Bool) -> List<u8>? {
+fn pack_in_worker(film: Film, is_paused: Bool) -> List<u8>? {
   if not @has_worker { return none }
   contents = await race(
-    () => await worker.run(() => pack(piece, is_paused)),
+    () => await worker.run(() => pack(film, is_paused)),
     () => {
       await sleep(longest_packing)
       none
@@ -169,22 +169,22 @@ task try_again {
   @is_wanted = true
 }
 
-fn pack(piece: Piece, is_paused: Bool) -> List<u8> {
+fn pack(film: Film, is_paused: Bool) -> List<u8> {
   var contents: List<u8> = [if is_paused { 1 } else { 0 }]
-  contents.extend(film_file.write(piece))
+  contents.extend(film_file.write(film))
   contents
 }
 
 fn unpack(contents: [u8]) -> Kept? {
   flag = try contents.first()
   if flag > 1 { return none }
-  Kept { piece: try film_file.read(contents[1..]), is_paused: flag == 1 }
+  Kept { film: try film_file.read(contents[1..]), is_paused: flag == 1 }
 }
 
-pub proof fn comes_back(piece: Piece, is_paused: Bool) {
-  claim if film_file.can_play_on(piece) {
-    identical(unpack(pack(piece, is_paused)), some(Kept { piece, is_paused }))
+pub proof fn comes_back(film: Film, is_paused: Bool) {
+  claim if film_file.can_play_on(film) {
+    identical(unpack(pack(film, is_paused)), some(Kept { film, is_paused }))
   }
 
-  film_file.reads_back(piece)
+  film_file.reads_back(film)
 }

@@ -1,8 +1,9 @@
 import random
 import test_tabs { BrowserTab, becomes_true, role, wait }
+import ./film { Film }
 import ./page_helpers {
   Shape, canvas, card, counts_forks, lay_fence, notices, open_file, open_page, pick, post_count,
-  posts_among, saved_file, saved_piece, stroke,
+  posts_among, saved_file, saved_film, stroke,
 }
 import ./world
 
@@ -36,7 +37,7 @@ fn place_post(tab: BrowserTab, x: F64) {
 
 fn kept_by(tab: BrowserTab) -> Kept? { unpack((try tab.stored_file(key)).body) }
 
-fn kept_age(tab: BrowserTab) -> Int { kept_by(tab)?.piece.world.age else 0 }
+fn kept_age(tab: BrowserTab) -> Int { kept_by(tab)?.film.world.age else 0 }
 
 test "a paused film is there after a reload, and after a visit to a seed" {
   set_time_limit(300s)
@@ -50,7 +51,7 @@ test "a paused film is there after a reload, and after a visit to a seed" {
   expect saved_file(tab) == file and card(tab) == counts and counts_forks(tab)
 
   go_to(tab, "/?seed=7")
-  expect tab.is_visible("Pause") and saved_piece(tab).world.oils.posts().is_empty()
+  expect tab.is_visible("Pause") and saved_film(tab).world.oils.posts().is_empty()
   stroke(tab, [(100.0, 160.0), (400.0, 160.0)])
   wait(10s)
   go_to(tab, "/")
@@ -70,7 +71,7 @@ test "a paused film is there after a reload, and after a visit to a seed" {
 // Gives it a second, and then what's kept is just what's shown.
 fn expect_kept(tab: BrowserTab) {
   wait(1s)
-  expect kept_by(tab) == Kept { piece: saved_piece(tab), is_paused: true }
+  expect kept_by(tab) == Kept { film: saved_film(tab), is_paused: true }
 }
 
 test "the film is kept within a second of each kind of change" {
@@ -104,12 +105,12 @@ test "a film is kept every 5 seconds while it plays, and comes back playing" {
   tab = open_home()
   for _ in 0..2 {
     wait(5100ms)
-    expect kept_age(tab) > saved_piece(tab).world.age - 10
+    expect kept_age(tab) > saved_film(tab).world.age - 10
   }
 
   age = kept_age(tab)
   go_to(tab, "/")
-  expect tab.is_visible("Pause") and age < saved_piece(tab).world.age <= age + 20
+  expect tab.is_visible("Pause") and age < saved_film(tab).world.age <= age + 20
 }
 
 test "a second tab opens with the first's film, and neither changes the other's" {
@@ -133,7 +134,7 @@ test "a second tab opens with the first's film, and neither changes the other's"
   place_post(second, 340.0)
   wait(6s)
   expect_kept(second)
-  expect saved_piece(second).world.oils.posts().size == 2
+  expect saved_film(second).world.oils.posts().size == 2
 }
 
 fn expect_paused_fence(tab: BrowserTab) {
@@ -207,7 +208,7 @@ test "a stroke that's kept before it's over shuts another page out too" {
   held.close()
   other.show()
   wait(1s)
-  expect other.is_visible(notice) and kept_by(other)?.piece.world.oils.posts().size == 1
+  expect other.is_visible(notice) and kept_by(other)?.film.world.oils.posts().size == 1
 }
 
 test "a seed that isn't a small whole number neither shows nor replaces the kept film" {
@@ -232,8 +233,8 @@ type Deed = set_heat | place_post | undo_or_redo | pause_or_play | leave_alone |
 // What work changes, and playing doesn't.
 data Work { heat: Int = 48, posts: List<Int> = [], is_paused: Bool = false }
 
-fn work_in(piece: Piece, is_paused: Bool) -> Work {
-  Work { heat: piece.heat, posts: piece.world.oils.posts().map(post => Int(post)), is_paused }
+fn work_in(film: Film, is_paused: Bool) -> Work {
+  Work { heat: film.heat, posts: film.world.oils.posts().map(post => Int(post)), is_paused }
 }
 
 // Returns whether it was work.
@@ -271,17 +272,16 @@ test "whatever three pages do, work is kept or said not to be, and none is lost 
     is_paused = tabs[k].is_visible("Play")
     if deed == :reload {
       is_old[k] = false
-      expect work_in(saved_piece(tabs[k]), is_paused) == latest
+      expect work_in(saved_film(tabs[k]), is_paused) == latest
     } else if is_old[k] {
       would_have_kept = was_work or (deed == :leave_alone and not is_paused)
       if would_have_kept { expect tabs[k].is_visible(notice) }
     } else if was_work {
-      latest = work_in(saved_piece(tabs[k]), is_paused)
+      latest = work_in(saved_film(tabs[k]), is_paused)
       for other in 0..3 { is_old[other] = other != k }
     }
 
-    expect (kept_by(tabs[k]).map(kept => work_in(kept.piece, kept.is_paused)) else Work {})
-      == latest
+    expect (kept_by(tabs[k]).map(kept => work_in(kept.film, kept.is_paused)) else Work {}) == latest
     for other in 0..3 { expect is_old[other] or notices(tabs[other]).is_empty() }
   }
 }
@@ -296,7 +296,7 @@ test "if what's kept can't be read, a fresh film starts" {
   for bad in [List<u8>(), good[..good.size / 2], [2] + good[1..]] {
     tab.store_file(key, bad)
     go_to(tab, "/")
-    expect tab.is_visible("Pause") and saved_piece(tab).world.oils.posts().is_empty()
+    expect tab.is_visible("Pause") and saved_film(tab).world.oils.posts().is_empty()
     expect not tab.is_visible(warning)
     tab.click("Pause")
     expect_kept(tab)
@@ -309,10 +309,10 @@ test "the page says so while the browser can't keep the film, playing or paused"
   tab.set_storage_full(true)
   place_post(tab, 300.0)
   wait(1s)
-  earlier = saved_piece(tab).world
+  earlier = saved_film(tab).world
   expect tab.is_visible(warning) and earlier.oils.posts().size == 1
   wait(6s)
-  expect tab.is_visible(warning) and saved_piece(tab).world.age > earlier.age
+  expect tab.is_visible(warning) and saved_film(tab).world.age > earlier.age
   if each(false, true) {
     tab.click("Pause")
     wait(1s)
@@ -320,16 +320,16 @@ test "the page says so while the browser can't keep the film, playing or paused"
 
   tab.set_storage_full(false)
   expect becomes_true(6s, () => not tab.is_visible(warning))
-  expect kept_by(tab)?.piece.world.oils.posts() == earlier.oils.posts()
+  expect kept_by(tab)?.film.world.oils.posts() == earlier.oils.posts()
 }
 
 test "with no GPU only Save works, and it saves the kept film, which isn't lost" {
   set_time_limit(300s)
   tab = test_tabs.open_tab("/")
-  kept = Kept { piece: Piece { world: world.blank(), heat: 7 }, is_paused: false }
-  tab.store_file(key, pack(kept.piece, kept.is_paused))
+  kept = Kept { film: Film { world: world.blank(), heat: 7 }, is_paused: false }
+  tab.store_file(key, pack(kept.film, kept.is_paused))
   go_to(tab, "/")
-  expect saved_piece(tab) == kept.piece
+  expect saved_film(tab) == kept.film
   tab.type("Heat", "160")
   tab.press("ctrl+z")
   stroke(tab, [(300.0, 160.0)])
@@ -356,7 +356,7 @@ test "work that has waited 5 seconds for a GPU gets the warning, until it's kept
   expect not tab.is_visible(warning)
   wait(200ms)
   expect tab.is_visible(warning) and kept_by(tab) is none
-  expect becomes_true(5s, () => not tab.is_visible(warning)) and kept_by(tab)?.piece.heat == 56
+  expect becomes_true(5s, () => not tab.is_visible(warning)) and kept_by(tab)?.film.heat == 56
 }
 
 test "work that goes on and on gets no warning while it's being kept" {

@@ -2,10 +2,10 @@
 import shading { Vec2 }
 import test_tabs { BrowserTab, becomes_true, css, open_blank_tab, role, wait }
 import ./cost { Heat }
+import ./film { Film }
 import ./film_file
 import ./lens { Lens }
 import ./marks { Mark, Marks }
-import ./studio { Piece }
 import ./world { World, gentle_heat }
 
 pub const canvas = css("canvas")
@@ -75,11 +75,11 @@ pub fn saved_file(tab: BrowserTab) -> List<u8> {
   file.body
 }
 
-pub fn saved_piece(tab: BrowserTab) -> Piece {
+pub fn saved_film(tab: BrowserTab) -> Film {
   film_file.read(saved_file(tab)) else panic("Save writes a film")
 }
 
-pub fn post_count(tab: BrowserTab) -> Int { saved_piece(tab).world.oils.posts().size }
+pub fn post_count(tab: BrowserTab) -> Int { saved_film(tab).world.oils.posts().size }
 
 pub fn open_file(tab: BrowserTab, name: Str) {
   tab.type(css("input[type=file]"), name)

@@ -5,10 +5,10 @@ import graphics { Fragment, Frame, RenderPass }
 import shading { Vec2, black, vec2 }
 import ./badges { badge_reach, ripple_reach }
 import ./fittings { post_reach }
+import ./gloss
 import ./lattice { center_of }
 import ./lens { Lens }
 import ./marks { Marks }
-import ./gloss
 import ./relief { Relief }
 import ./tools { Dab }
 import ./world { World }

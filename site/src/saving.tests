@@ -1,11 +1,11 @@
 // Save and Open.
 import test_tabs { wait }
+import ./film { Film }
 import ./film_file
 import ./page_helpers {
   canvas, card, lay_fence, notices, open_file, open_page, open_paused, picture_from, saved_file,
-  saved_piece, stroke,
+  saved_film, stroke,
 }
-import ./studio { Piece }
 import ./world { World }
 
 with test_tabs
@@ -88,15 +88,15 @@ test "the refusal of a file stays until the next work" {
 test "an Open lets go of the tool, and can be undone" {
   set_time_limit(120s)
   tab = open_paused("Post")
-  other = Piece { world: World(2), heat: 7 }
+  other = Film { world: World(2), heat: 7 }
   tab.add_file("other.film", "", film_file.write(other))
   tab.finger_down(canvas, 300.0, 150.0)
   open_file(tab, "other.film")
   tab.finger_move(canvas, 340.0, 150.0)
   tab.finger_up()
-  expect tab.value("Heat") == "7" and saved_piece(tab) == other
+  expect tab.value("Heat") == "7" and saved_film(tab) == other
   tab.click("Undo")
-  expect tab.value("Heat") == "48" and saved_piece(tab).world.oils.posts().size == 1
+  expect tab.value("Heat") == "48" and saved_film(tab).world.oils.posts().size == 1
 }
 
 test "a saved film opens in another browser and window, and plays on just the same" {
@@ -110,7 +110,7 @@ test "a saved film opens in another browser and window, and plays on just the sa
 
   first.type("Heat", "60")
   first.click("Pause")
-  saved = saved_piece(first)
+  saved = saved_film(first)
 
   second = open_page("/?seed=1", :phone, browser: "phone")
   second.add_file("oils.film", "", saved_file(first))
@@ -123,19 +123,19 @@ test "a saved film opens in another browser and window, and plays on just the sa
   wait(9900ms)
   for tab in [first, second] { tab.click("Pause") }
   end = saved.world.age + 600
-  expect played_until(end, saved_piece(first)) == played_until(end, saved_piece(second))
+  expect played_until(end, saved_film(first)) == played_until(end, saved_film(second))
 
   second.click("Undo")
-  own = saved_piece(second)
+  own = saved_film(second)
   expect second.value("Heat") == "48"
-    and own == played_until(own.world.age, Piece { world: World(1) })
+    and own == played_until(own.world.age, Film { world: World(1) })
 }
 
 // Two tabs' frames aren't quite in step, so their films take the last few steps here.
-fn played_until(age: Int, take piece: Piece) -> Piece {
-  expect 0 <= age - piece.world.age < 20
-  while piece.world.age < age { piece.world.step(piece.heat) }
-  piece
+fn played_until(age: Int, take film: Film) -> Film {
+  expect 0 <= age - film.world.age < 20
+  while film.world.age < age { film.world.step(film.heat) }
+  film
 }
 
 // A file begins with the checksum of all the rest.
@@ -155,10 +155,10 @@ test "the same work always saves the same bytes, and so does playing on from it"
   expect file.size == 1_063_589 and file.be32(0) == 0xD02E98B0
 
   // The rest of the time is quicker to play without the page.
-  var piece = film_file.read(file) else panic("Save writes a film")
-  expect piece.world.age == 594 and piece.world.oils.posts().size == 11
-  for _ in 0..594 { piece.world.step(piece.heat) }
-  tab.add_file("later.film", "", film_file.write(piece))
+  var film = film_file.read(file) else panic("Save writes a film")
+  expect film.world.age == 594 and film.world.oils.posts().size == 11
+  for _ in 0..594 { film.world.step(film.heat) }
+  tab.add_file("later.film", "", film_file.write(film))
   open_file(tab, "later.film")
   expect card(tab) == ["33 forks", "36 loose ends", "200 pairs canceled"]
   expect saved_file(tab).be32(0) == 0x90ADE554

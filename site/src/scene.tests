@@ -5,7 +5,7 @@ import ./flaws { Kind }
 import ./lattice { cells_within, center_of }
 import ./page_helpers {
   Look, Shape, canvas, card, card_for, is_in_the_clear, look_at, look_on_film, open_page,
-  open_unmarked, plain_marks, posts_among, saved_piece, stroke, twin_after, wait_and_draw,
+  open_unmarked, plain_marks, posts_among, saved_film, stroke, twin_after, wait_and_draw,
 }
 import ./world { World, gentle_heat }
 
@@ -139,7 +139,7 @@ test "no flaws are marked among dots, where posts have been pulled" {
   expect card(tab) == no_flaws
 
   // The rest of the time is quicker to play without the page.
-  var pulled = saved_piece(tab).world
+  var pulled = saved_film(tab).world
   expect pulled.oils.posts().is_empty()
   for _ in 0..30 * 60 {
     pulled.step(gentle_heat)

@@ -1,6 +1,6 @@
 // Which film an address with a seed opens. keeper.tests has that it leaves the kept film alone.
 import test_tabs { BrowserTab, open_blank_tab, wait }
-import ./page_helpers { card, open_page, saved_piece }
+import ./page_helpers { card, open_page, saved_film }
 import ./world { World }
 
 with test_tabs
@@ -8,7 +8,7 @@ with test_tabs
 // With no GPU the film never plays, so Save gives it just as it opened.
 fn world_at(tab: BrowserTab, address: Str) -> World {
   tab.visit(address)
-  saved_piece(tab).world
+  saved_film(tab).world
 }
 
 test "each seed always opens the same film, and no other's, and a whole number's is as it was" {

@@ -1,7 +1,8 @@
 import shading { direction, vec2 }
 import ./cost { half_full, stripe_spacing }
+import ./film { Film }
 import ./lattice { cell_at, cells_within, neighbor }
-import ./studio { Piece, Studio }
+import ./studio { Studio }
 import ./tools { Tool }
 import ./world { World }
 
@@ -22,14 +23,14 @@ fn play(edit studio: Studio, steps: Int) {
 }
 
 fn paused_after(steps: Int) -> Studio {
-  var studio = Studio(Piece { world: World(7) }, true)
+  var studio = Studio(Film { world: World(7) }, true)
   play(edit studio, steps)
   studio
 }
 
 // How much more than half of each cell is drawn as gold.
 fn shown(studio: Studio) -> List<Int> {
-  List.filled_by(cell_count, cell => Int(studio.piece.world.shown_gold(cell)) - half_full)
+  List.filled_by(cell_count, cell => Int(studio.film.world.shown_gold(cell)) - half_full)
 }
 
 // Those of the cells that are well inside the level stroke.
@@ -120,10 +121,10 @@ test "a stroke plays on the same whether it was sketched or not, and its sketch 
   playing.set_paused(false)
   drag(edit playing, :comb, level_stroke)
   drag(edit paused, :comb, level_stroke)
-  expect playing.piece.world.sketch.is_blank() and not paused.piece.world.sketch.is_blank()
+  expect playing.film.world.sketch.is_blank() and not paused.film.world.sketch.is_blank()
   play(edit paused, 1)
   play(edit playing, 1)
-  expect paused.piece == playing.piece
+  expect paused.film == playing.film
 }
 
 // The root of the mean square.
@@ -161,13 +162,13 @@ fn arc(radius: F32) -> List<Vec2> {
 
 // Of each thousand cells that the sketch clearly gives to one oil, how many go to the other.
 fn misses_after_a_second(edit studio: Studio) -> Int {
-  (sketch, sketched) = (studio.piece.world.sketch, shown(studio))
+  (sketch, sketched) = (studio.film.world.sketch, shown(studio))
   play(edit studio, 60)
   played = shown(studio)
 
   // A post's pin hides the cells beside it.
   pinned =
-    Set.of(studio.piece.world.oils.posts().flat_map(post => cells_within(center_of(post), 1.5)))
+    Set.of(studio.film.world.oils.posts().flat_map(post => cells_within(center_of(post), 1.5)))
   cells = cells_within(middle, 400)
     .filter(cell => sketch.trace(cell).cover == full_cover and sketched[cell].abs() > 240)
     .filter(cell => not pinned.has(cell))

@@ -1,11 +1,11 @@
 // The sketch as the page draws it. sketch.tests has its rules, cell by cell.
 import test_tabs { BrowserTab, TestColor, wait }
+import ./film { Film }
 import ./film_file
 import ./page_helpers {
   Look, canvas, card, look_at, open_file, open_page, open_unmarked, picture_from, saved_file,
-  saved_piece, stand_back, stroke,
+  saved_film, stand_back, stroke,
 }
-import ./studio { Piece }
 import ./world { with_sketch_as_oil }
 
 with test_tabs
@@ -99,7 +99,7 @@ test "a paused film shows each stroke of the comb, through Undo, Redo, Save and 
   press_without_moving(tab, untouched)
   combed = comb_and_wait(tab)
   cross_undo_and_redo(tab, untouched, combed)
-  expect_sketch_in_file(saved_file(tab), saved_piece(tab), combed)
+  expect_sketch_in_file(saved_file(tab), saved_film(tab), combed)
   tab.click("Undo")
   comb_by_finger(tab)
   make_level_stroke(tab)
@@ -154,7 +154,7 @@ fn cross_undo_and_redo(tab: BrowserTab, untouched: [u8], combed: [u8]) {
   tab.click("Undo")
 }
 
-fn expect_sketch_in_file(file: [u8], piece: Piece, combed: [u8]) {
+fn expect_sketch_in_file(file: [u8], film: Film, combed: [u8]) {
   tab = open_page("/?seed=1", :large, browser: "other")
   tab.click("Marks")
   tab.add_file("oils.film", "", file)
@@ -164,7 +164,8 @@ fn expect_sketch_in_file(file: [u8], piece: Piece, combed: [u8]) {
   expect tab.is_visible("Play") and has_level_stripes(tab)
 
   // A test can't read a picture's pixels, but this is the very picture of a film with such oils.
-  tab.add_file("real.film", "", film_file.write(Piece { world: with_sketch_as_oil(piece.world) }))
+  tab.add_file("real.film", "", film_file.write(Film { world: with_sketch_as_oil(film.world) }))
+
   open_file(tab, "real.film")
   stand_back(tab)
   expect has_level_stripes(tab) and picture_from(tab) == combed

@@ -1,5 +1,6 @@
 // What the controls show of the studio.
-import ./studio { Setting, Studio }
+import ./film { Setting }
+import ./studio { Studio }
 import ./world { gentle_heat }
 
 pub data Status {
@@ -11,7 +12,7 @@ pub data Status {
 
 pub fn Status.of(studio: Studio) -> Status {
   Status {
-    heat: studio.piece.heat,
+    heat: studio.film.heat,
     is_paused: studio.is_paused,
     can_undo: not studio.history.done.is_empty(),
     can_redo: not studio.history.undone.is_empty(),

@@ -1,41 +1,31 @@
 // The film that's being worked on, and all the ways to change it.
-import bytes { Bytes }
 import shading { Vec2, vec2 }
-import ./cost { Heat }
+import ./film { Film, Setting }
 import ./hand { Hand }
 import ./history { History }
 import ./tools { Percent, Tool }
-import ./world { World, gentle_heat }
-
-pub const hottest_setting = 160
-
-// A heat that the slider can be set to.
-pub type Setting = Heat where it <= hottest_setting
-
-// A piece of work, which the page calls a film. It has all that decides what happens next.
-pub data Piece { world: World, heat: Setting = gentle_heat }
-pub Piece is Bytes { is_saved = true }
+import ./world { World }
 
 pub const out_of_sight: Vec2 = vec2(-99, -99)
 
 // `is_in_stroke` lasts from a press's first dab until it's let go, and the hand may be lifted
 // meanwhile. `heat_set_at` is none unless the last thing done was a change of heat.
 pub type Studio {
-  pub readonly piece: Piece,
+  pub readonly film: Film,
   pub readonly is_paused: Bool,
   pub readonly hand: Hand = Hand(:comb, out_of_sight),
-  pub readonly history: History<Piece> = History(),
+  pub readonly history: History<Film> = History(),
   pub readonly is_in_stroke: Bool = false,
   heat_set_at: MonotonicTime? = none,
 }
   // No tool works outside an action.
   claim @is_in_stroke or not @hand.is_pressed
 
-pub fn Studio.new(take piece: Piece, is_paused: Bool) -> Studio {
-  claim identical(result.piece, piece) and result.is_paused == is_paused
+pub fn Studio.new(take film: Film, is_paused: Bool) -> Studio {
+  claim identical(result.film, film) and result.is_paused == is_paused
   claim result.history.done.is_empty() and result.history.undone.is_empty()
 
-  Studio { piece, is_paused }
+  Studio { film, is_paused }
 }
 
 pub fn Studio.set_paused(edit self, is_paused: Bool) {
@@ -49,29 +39,29 @@ pub fn Studio.step(edit self) {
   claim if @is_paused {
     identical(self, old self)
   } else {
-    World.step.calls.size == 1 and @piece.world.plate.oven == @piece.heat
+    World.step.calls.size == 1 and @film.world.plate.oven == @film.heat
   }
 
-  claim @piece.heat == old @piece.heat and identical(self, Studio { ..old self, piece: @piece })
+  claim @film.heat == old @film.heat and identical(self, Studio { ..old self, film: @film })
 
-  if not @is_paused { @piece.world.step(@piece.heat) }
+  if not @is_paused { @film.world.step(@film.heat) }
 }
 
-// Undo would now bring back the earlier piece.
+// Undo would now bring back the earlier film.
 spec fn Studio.has_begun_action(self, earlier: Studio) -> Bool {
-  @history.has_recorded(earlier.piece, earlier.history)
+  @history.has_recorded(earlier.film, earlier.history)
 }
 
 fn Studio.begin_action(edit self) {
-  @history.record(@piece)
+  @history.record(@film)
   @heat_set_at = none
 }
 
 pub fn Studio.set_heat(edit self, heat: Setting, now: MonotonicTime) {
-  spec is_change = heat != old @piece.heat
+  spec is_change = heat != old @film.heat
   spec is_same_action = old @heat_set_at is some(last) and now - last < 1s
 
-  claim identical(@piece, Piece { ..old @piece, heat }) and @is_paused == old @is_paused
+  claim identical(@film, Film { ..old @film, heat }) and @is_paused == old @is_paused
   claim if is_change { @heat_set_at == now }
   claim if is_change and not is_same_action {
     @has_begun_action(old self)
@@ -79,10 +69,10 @@ pub fn Studio.set_heat(edit self, heat: Setting, now: MonotonicTime) {
     identical(@history, old @history)
   }
 
-  if heat == @piece.heat { return }
+  if heat == @film.heat { return }
   goes_on = @heat_set_at is some(then) and now - then < 1s
   if not goes_on { @begin_action() }
-  (@piece.heat, @heat_set_at) = (heat, now)
+  (@film.heat, @heat_set_at) = (heat, now)
 }
 
 pub fn Studio.choose(edit self, tool: Tool, paint: Percent) {
@@ -92,10 +82,10 @@ pub fn Studio.choose(edit self, tool: Tool, paint: Percent) {
 }
 
 pub fn Studio.move_hand(edit self, to: Vec2, is_pressed: Bool) {
-  claim @piece.world.differs_only_by(@hand.dab.tool, old @piece.world)
-  claim @piece.heat == old @piece.heat and @is_paused == old @is_paused
-  claim if not is_pressed { identical(@piece, old @piece) }
-  claim if not @is_paused and old @piece.world.sketch.is_blank() { @piece.world.sketch.is_blank() }
+  claim @film.world.differs_only_by(@hand.dab.tool, old @film.world)
+  claim @film.heat == old @film.heat and @is_paused == old @is_paused
+  claim if not is_pressed { identical(@film, old @film) }
+  claim if not @is_paused and old @film.world.sketch.is_blank() { @film.world.sketch.is_blank() }
 
   // A press is one action, from its first dab until it's let go.
   claim @is_in_stroke == (is_pressed or old @is_in_stroke)
@@ -111,7 +101,7 @@ pub fn Studio.move_hand(edit self, to: Vec2, is_pressed: Bool) {
   }
 
   @hand.dab.is_on_paused_film = @is_paused
-  @hand.move_to(edit @piece.world, to, is_pressed)
+  @hand.move_to(edit @film.world, to, is_pressed)
 }
 
 // Ends the press, so that the next is an action of its own.
@@ -122,27 +112,27 @@ pub fn Studio.let_go(edit self) {
 }
 
 spec fn Studio.has_work_of(self, earlier: Studio) -> Bool {
-  identical(@piece, earlier.piece)
+  identical(@film, earlier.film)
     and identical(@history, earlier.history)
     and @is_paused == earlier.is_paused
 }
 
 // A tool that's held down goes on working, even while time is stopped.
 pub fn Studio.rest_hand(edit self) {
-  claim @piece.world.differs_only_by(@hand.dab.tool, old @piece.world)
-  claim @piece.heat == old @piece.heat and identical(self, Studio { ..old self, piece: @piece })
+  claim @film.world.differs_only_by(@hand.dab.tool, old @film.world)
+  claim @film.heat == old @film.heat and identical(self, Studio { ..old self, film: @film })
   claim if not @hand.is_pressed { identical(self, old self) }
 
-  @hand.rest(edit @piece.world)
+  @hand.rest(edit @film.world)
 }
 
-// Puts another piece in this one's place, as an action that can be undone.
-pub fn Studio.bring_in(edit self, take piece: Piece, is_paused: Bool) {
-  claim identical(@piece, piece) and @is_paused == is_paused
+// Puts another film in this one's place, as an action that can be undone.
+pub fn Studio.bring_in(edit self, take film: Film, is_paused: Bool) {
+  claim identical(@film, film) and @is_paused == is_paused
   claim @has_begun_action(old self) and @is_between_actions()
 
   @begin_action()
-  (@piece, @is_paused) = (piece, is_paused)
+  (@film, @is_paused) = (film, is_paused)
   @end_action()
 }
 
@@ -151,10 +141,10 @@ pub fn Studio.undo(edit self) {
   claim if (old @history).done.is_empty() {
     identical(self, old self)
   } else {
-    @history.has_undone(@piece, old @history, old @piece) and @is_between_actions()
+    @history.has_undone(@film, old @history, old @film) and @is_between_actions()
   }
 
-  if @history.undo(edit @piece) { @end_action() }
+  if @history.undo(edit @film) { @end_action() }
 }
 
 pub fn Studio.redo(edit self) {
@@ -162,13 +152,13 @@ pub fn Studio.redo(edit self) {
   claim if (old @history).undone.is_empty() {
     identical(self, old self)
   } else {
-    @history.has_redone(@piece, old @history) and @is_between_actions()
+    @history.has_redone(@film, old @history) and @is_between_actions()
   }
 
-  if @history.redo(edit @piece) { @end_action() }
+  if @history.redo(edit @film) { @end_action() }
 }
 
-// Nothing that was being done to one piece goes on to the piece that replaces it.
+// Nothing that was being done to one film goes on to the film that replaces it.
 fn Studio.end_action(edit self) {
   @let_go()
   @heat_set_at = none
@@ -200,10 +190,10 @@ fn Studio.after_undo_and_redo(self) -> Studio {
 // Neither a stray stroke nor a stray Undo can spoil a film, though time goes on meanwhile.
 pub proof fn slips_can_be_taken_back(studio: Studio, from: Vec2, to: Vec2) {
   claim if studio.after_stroke_and_undo(from, to) returns after {
-    identical(after.piece, studio.piece)
+    identical(after.film, studio.film)
   }
 
   claim if studio.after_undo_and_redo() returns after {
-    studio.history.done.is_empty() or identical(after.piece, studio.piece)
+    studio.history.done.is_empty() or identical(after.film, studio.film)
   }
 }

@@ -1,8 +1,8 @@
 // Offers swaps at one border after another. oils.stet decides which are taken.
 import random
 import ./cost { Heat, capacity, contrast_weight }
-import ./oils { Oils, Trade }
 import ./lattice { Border, border_count, owner }
+import ./oils { Oils, Trade }
 import ./plate { Plate }
 import ./whole_cost
 

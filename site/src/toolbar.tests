@@ -3,7 +3,7 @@
 import test_tabs { BrowserTab, TestColor, css, open_blank_tab, role, wait }
 import ./page_helpers {
   canvas, card, counts_forks, open_page, open_paused, open_unmarked, pick, picture_from,
-  posts_among, posts_in_row, saved_file, saved_piece, stand_back, stroke,
+  posts_among, posts_in_row, saved_file, saved_film, stand_back, stroke,
 }
 
 with test_tabs
@@ -152,19 +152,19 @@ test "New film plays a different film each time, at the opening heat, and can be
   tab = open_paused("Post")
   stroke(tab, [(300.0, 150.0)])
   tab.type("Heat", "160")
-  before = saved_piece(tab)
+  before = saved_film(tab)
   var golds = List.filled(1, before.world.oils.gold)
   for _ in 0..2 {
     pick(tab, "New film")
     expect counts_forks(tab) and card(tab)[2] == "0 pairs canceled" and tab.value("Heat") == "48"
     tab.click("Pause")
-    oils = saved_piece(tab).world.oils
+    oils = saved_film(tab).world.oils
     expect oils.posts().is_empty() and not golds.has(oils.gold)
     golds.push(oils.gold)
   }
 
   for _ in 0..2 { tab.click("Undo") }
-  expect saved_piece(tab) == before and card(tab)[0] == "Too hot to count"
+  expect saved_film(tab) == before and card(tab)[0] == "Too hot to count"
 }
 
 const usual_card: List<Text> = ["39 forks", "33 loose ends", "199 pairs canceled"]
@@ -190,20 +190,20 @@ fn wait_save_and_take_picture(tab: BrowserTab) {
 }
 
 fn change_and_undo(tab: BrowserTab) {
-  (untouched, counts) = (saved_piece(tab), card(tab))
+  (untouched, counts) = (saved_film(tab), card(tab))
   tab.click("Post")
   stroke(tab, [(300.0, 220.0), (600.0, 220.0)])
-  fenced = saved_piece(tab)
+  fenced = saved_film(tab)
   tab.click("Paint")
   stroke(tab, [(300.0, 440.0), (600.0, 440.0)])
-  painted = saved_piece(tab)
+  painted = saved_film(tab)
   expect fenced.world.oils.posts().size > 10 and painted.world.oils.gold != fenced.world.oils.gold
   for heat in [80, 120, 160] { tab.type("Heat", "{heat}") }
   expect card(tab) == ["Too hot to count", counts[2]]
 
   for earlier in [painted, fenced, untouched] {
     tab.click("Undo")
-    expect tab.value("Heat") == "48" and card(tab) == counts and saved_piece(tab) == earlier
+    expect tab.value("Heat") == "48" and card(tab) == counts and saved_film(tab) == earlier
   }
 
   expect tab.is_disabled("Undo")

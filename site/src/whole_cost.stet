@@ -1,10 +1,10 @@
 // The cost of the whole film, and a proof that a swap changes it by just as much as it changes the
 // local cost. So the local cost leaves nothing out. None of this runs.
 import ./cost
-import ./oils { Oils }
 import ./lattice {
   Border, Cell, Side, border_count, border_on, cell_count, neighbor, owner, partner,
 }
+import ./oils { Oils }
 import ./plate { Plate }
 
 pub spec fn of(oils: Oils, plate: Plate) -> Int { up_to(oils, plate, border_count) }

@@ -1,11 +1,11 @@
-// Everything that changes as time passes.
+// Everything that changes as time passes, which is all of a film but its Heat setting.
 import bytes { Bytes }
 import shading { Vec2 }
 import ./cost { Drops, Heat, capacity, half_full, max_heat, max_lure }
-import ./oils { Oils }
 import ./flaws { Finder }
 import ./lattice { Cell, cell_at, cell_count, cells_within, center_of, is_within, neighbor }
 import ./marks { Marks }
+import ./oils { Oils }
 import ./plate { Plate, cells_under_comb, coat_radius }
 import ./sketch { Sketch, even_share, full_cover }
 import ./sweeper { Sweeper }
