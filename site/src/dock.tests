@@ -5,7 +5,7 @@ import ./page_helpers {
   saved_file, steps_in, stroke, twin_after, wait_and_draw,
 }
 import ./tools { Tool }
-import ./world { World, gentle_heat }
+import ./world { World, opening_heat }
 
 with test_tabs
 
@@ -15,10 +15,10 @@ test "with the slider at off, the film goes just as one with no heat does" {
   tab.type("Heat", "0")
   expect tab.is_visible("Heat: off")
   wait_and_draw(tab, 2s)
-  expect card(tab) == card_for(twin_after(2, oven: 0).marks)
+  expect card(tab) == card_for(twin_after(2, heat: 0).marks)
 
   // Even one degree would have shown.
-  expect card(tab) != card_for(twin_after(2, oven: 1).marks)
+  expect card(tab) != card_for(twin_after(2, heat: 1).marks)
 }
 
 // Paints a level stroke with the share that's at one end of the slider, and returns that share.
@@ -59,7 +59,7 @@ test "the marks can be turned off and on again, and are counted all the while" {
     tab.click("Marks")
     expect tab.is_checked("Marks") == is_shown
     wait_and_draw(tab, time)
-    for _ in 0..steps { twin.step(gentle_heat) }
+    for _ in 0..steps { twin.step(opening_heat) }
     expect card(tab) == card_for(twin.marks)
 
     looks = plain_marks(twin.marks).map(mark => look_on_film(tab, mark.at))

@@ -19,12 +19,12 @@ test "a film that's read back goes on exactly as the one that was saved" {
   expect not saved.world.marks.ripples.is_empty()
   var opened = read(write(saved)) else panic("a saved film opens")
   expect opened == saved
-  for oven in [60, 160, 0] {
+  for heat in [60, 160, 0] {
     use_each_tool(edit saved.world, 120)
     use_each_tool(edit opened.world, 120)
     for _ in 0..30 {
-      saved.world.step(Heat(oven))
-      opened.world.step(Heat(oven))
+      saved.world.step(Heat(heat))
+      opened.world.step(Heat(heat))
     }
   }
 
@@ -92,8 +92,8 @@ test "a film that's crowded with posts and marks is well under 2 MB" {
     world.touch(Dab { tool: :post, at: vec2(F32(k % 61) * 5, F32(k / 61) * 5.3) })
   }
 
-  for oven in [160, 111, 160, 0] {
-    for _ in 0..25 { world.step(Heat(oven)) }
+  for heat in [160, 111, 160, 0] {
+    for _ in 0..25 { world.step(Heat(heat)) }
     expect write(Film { world }).size < 1_100_000
   }
 }

@@ -1,7 +1,7 @@
 import shading { direction, saturate }
 import ./cost { half_full, stripe_spacing }
 import ./lattice { cell_at, cell_count, cells_within, center_of }
-import ./world { blank, gentle_heat }
+import ./world { blank, opening_heat }
 
 const middle: Vec2 = vec2(150, 90)
 
@@ -17,7 +17,7 @@ test "combed stripes follow the stroke, and outlast its grooves" {
   heading = direction(each(0.0, 2.2))
   var world = World(1)
   drag(edit world, :comb, middle - heading * 60, middle + heading * 60)
-  for _ in 0..200 { world.step(gentle_heat) }
+  for _ in 0..200 { world.step(opening_heat) }
   expect world.plate.lure(cell_at(middle)) == 0
   for along in -3..=3 {
     for half_stripe in -4..=4 {
@@ -37,7 +37,7 @@ test "the lamp melts the stripes under it, and they come back" {
 
   melted = separation(world)
   for _ in 0..300 { world.step(0) }
-  expect world.plate.heat(cell_at(middle)) == 0 and separation(world) > melted * 2
+  expect world.plate.heat_at(cell_at(middle)) == 0 and separation(world) > melted * 2
 }
 
 fn separation(world: World) -> Int {
@@ -54,7 +54,7 @@ test "a hand that isn't pressed changes nothing" {
 test "paint stays where it's put, and its dots aren't marked as flaws" {
   var world = World(1)
   drag(edit world, :paint, middle, middle + vec2(30, 0))
-  for _ in 0..120 { world.step(gentle_heat) }
+  for _ in 0..120 { world.step(opening_heat) }
   expect world.oils.mixture(cell_at(middle)) == 839
   expect world.oils.mixture(cell_at(middle - vec2(20, 0))) == half_full
   expect world.marks.all.all(mark => (mark.goal - middle).length() > 14)
@@ -64,7 +64,7 @@ test "a fence of posts holds a gold stripe until it's pulled" {
   var world = World(1)
   drag(edit world, :post, middle, middle + vec2(40, 0))
   posts = world.oils.posts()
-  for _ in 0..200 { world.step(gentle_heat) }
+  for _ in 0..200 { world.step(opening_heat) }
   expect 8 <= posts.size <= 10 and world.oils.posts() == posts
   for post in posts { expect world.oils.gold[post + 1] > half_full }
   expect world.marks.all.count(

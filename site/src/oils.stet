@@ -111,7 +111,7 @@ pub spec fn Oils.local_cost(self, plate: Plate, border: Border) -> Int {
 }
 
 spec fn Oils.cost_around(self, plate: Plate, cell: Cell) -> Int {
-  cost.of_cell(@gold[cell], plate.heat(cell), plate.lure(cell))
+  cost.of_cell(@gold[cell], plate.heat_at(cell), plate.lure(cell))
     + cost.of_contrast(@gold[cell], @gold[neighbor(cell, 0)])
     + cost.of_contrast(@gold[cell], @gold[neighbor(cell, 1)])
     + cost.of_contrast(@gold[cell], @gold[neighbor(cell, 2)])
@@ -123,7 +123,7 @@ spec fn Oils.cost_around(self, plate: Plate, cell: Cell) -> Int {
 // Makes the trade if it doesn't raise the local cost. Warm cells also put up with a rise, by more
 // the warmer they are and the greater their `luck`.
 pub inline fn Oils.try_swap(edit self, plate: Plate, border: Border, trade: Trade, luck: u16) {
-  spec is_cold = plate.heat(owner(border)) == 0 and plate.heat(partner(border)) == 0
+  spec is_cold = plate.heat_at(owner(border)) == 0 and plate.heat_at(partner(border)) == 0
 
   claim @total_gold() == old @total_gold() and @total_ink() == old @total_ink()
   claim @has_posts_of(old self)
@@ -132,7 +132,7 @@ pub inline fn Oils.try_swap(edit self, plate: Plate, border: Border, trade: Trad
   claim if is_cold { @local_cost(plate, border) <= old @local_cost(plate, border) }
 
   // Nor does it rise by more than the warmer of the two cells allows.
-  spec hottest = Int(max(plate.heat(owner(border)), plate.heat(partner(border))))
+  spec hottest = Int(max(plate.heat_at(owner(border)), plate.heat_at(partner(border))))
   claim @local_cost(plate, border) - old @local_cost(plate, border) <= hottest * hottest * 64 * luck
 
   // The trade is made whole or not at all, and one that's possible and isn't uphill is always made.
@@ -142,7 +142,7 @@ pub inline fn Oils.try_swap(edit self, plate: Plate, border: Border, trade: Trad
   }
 
   if not @can_swap(border, trade) { return }
-  heat = Int(plate.heat(owner(border)))
+  heat = Int(plate.heat_at(owner(border)))
   if @rise(plate, border, trade) <= heat * heat * 64 * luck { @swap(border, trade) }
 }
 
@@ -217,15 +217,15 @@ proof fn rise_around(before: Oils, after: Oils, plate: Plate, cell: Cell, side: 
 inline fn Oils.rise_in_cell(self, plate: Plate, cell: Cell, gain: Trade) -> Int {
   proved require 0 <= Int(@gold[cell]) + gain <= capacity
 
-  (gold, heat, lure) = (@gold[cell], plate.heat(cell), plate.lure(cell))
+  (gold, heat, lure) = (@gold[cell], plate.heat_at(cell), plate.lure(cell))
   cost.of_cell(Drops(Int(gold) + gain), heat, lure) - cost.of_cell(gold, heat, lure)
 }
 
 // About how much the local cost rises for the first drop that's traded across a border.
 pub inline fn Oils.slope(self, plate: Plate, border: Border) -> Int {
   (giver, taker) = (owner(border), partner(border))
-  cost.slope_of_cell(@gold[taker], plate.heat(taker), plate.lure(taker))
-    - cost.slope_of_cell(@gold[giver], plate.heat(giver), plate.lure(giver))
+  cost.slope_of_cell(@gold[taker], plate.heat_at(taker), plate.lure(taker))
+    - cost.slope_of_cell(@gold[giver], plate.heat_at(giver), plate.lure(giver))
     + @slope_between_cells(border)
 }
 

@@ -6,7 +6,7 @@ import ./film { Film }
 import ./film_file
 import ./lens { Lens }
 import ./marks { Mark, Marks }
-import ./world { World, gentle_heat }
+import ./world { World, opening_heat }
 
 pub const canvas = css("canvas")
 
@@ -158,9 +158,9 @@ pub fn is_in_the_clear(at: Vec2) -> Bool { 10 < at.x < 295 and 30 < at.y < 115 }
 pub const steps_in = [69, 129, 188]
 
 // The same world as the page's at seed 1, after as many steps as `wait_and_draw` gives it.
-pub fn twin_after(seconds: u8, oven: Heat = gentle_heat) -> World {
+pub fn twin_after(seconds: u8, heat: Heat = opening_heat) -> World {
   var twin = World(1)
-  for _ in 0..steps_in[seconds - 1] { twin.step(oven) }
+  for _ in 0..steps_in[seconds - 1] { twin.step(heat) }
   twin
 }
 

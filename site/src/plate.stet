@@ -8,36 +8,37 @@ import ./lattice { Cell, cell_count, cells_within, center_of }
 // Posts are at least twice this far apart, so their coats never overlap.
 pub const coat_radius: F32 = 2.1
 
-// `oven` heats the whole plate evenly, and `warmth` is where a lamp has made it hotter than that.
-// `coats` are the lasting lures around posts, to which `lures` fade back.
+// `heat` is the Heat setting of the last step, and `warmth` is where the lamp has made the plate
+// hotter than that. `lures` are the comb's grooves and the posts' coats together, and they fade
+// back to `coats`.
 pub type Plate {
-  pub oven: Heat,
+  pub heat: Heat,
   pub readonly warmth: List<Heat>,
   lures: List<Lure>,
   coats: List<Lure>,
 } where warmth.size == cell_count and lures.size == cell_count and coats.size == cell_count
 
-pub Plate is Bytes
+pub Plate is Bytes { heat as "oven" }
 
-pub fn Plate.new(oven: Heat) -> Plate {
+pub fn Plate.new(heat: Heat) -> Plate {
   Plate {
-    oven,
+    heat,
     warmth: List.filled(cell_count, 0),
     lures: List.filled(cell_count, 0),
     coats: List.filled(cell_count, 0),
   }
 }
 
-pub inline fn Plate.heat(self, cell: Cell) -> Heat {
-  claim result == if @warmth[cell] > @oven { @warmth[cell] } else { @oven }
-  claim (result == 0) == (@oven == 0 and @warmth[cell] == 0)
+pub inline fn Plate.heat_at(self, cell: Cell) -> Heat {
+  claim result == if @warmth[cell] > @heat { @warmth[cell] } else { @heat }
+  claim (result == 0) == (@heat == 0 and @warmth[cell] == 0)
 
-  max(@oven, @warmth[cell])
+  max(@heat, @warmth[cell])
 }
 
 pub inline fn Plate.lure(self, cell: Cell) -> Lure { @lures[cell] }
 
-pub spec fn Plate.with_oven(self, oven: Heat) -> Plate { Plate { ..self, oven } }
+pub spec fn Plate.with_heat(self, heat: Heat) -> Plate { Plate { ..self, heat } }
 
 pub spec fn Plate.has_coats_of(self, earlier: Plate) -> Bool { @coats == earlier.coats }
 
@@ -45,7 +46,7 @@ pub spec fn Plate.has_no_warmth(self) -> Bool {
   every warmth in @warmth { warmth == 0 }
 }
 
-pub spec fn Plate.is_cold(self) -> Bool { @oven == 0 and @has_no_warmth() }
+pub spec fn Plate.is_cold(self) -> Bool { @heat == 0 and @has_no_warmth() }
 
 // The lamp's warmth is a degree less wherever there was any, so it's all gone in `max_heat` steps.
 pub spec fn Plate.has_cooled_from(self, earlier: Plate) -> Bool {
@@ -85,7 +86,7 @@ fn to_lure(amount: F32) -> Lure { Lure(amount.round().to_int_clamped(-max_lure, 
 
 // Lets warmth and grooves fade a little.
 pub fn Plate.fade(edit self) {
-  claim @oven == old @oven and @has_cooled_from(old self)
+  claim @heat == old @heat and @has_cooled_from(old self)
 
   for cell in 0..cell_count {
     if @warmth[cell] > 0 { @warmth[cell] -= 1 }

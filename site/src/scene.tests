@@ -7,7 +7,7 @@ import ./page_helpers {
   Look, Shape, canvas, card, card_for, is_in_the_clear, look_at, look_on_film, open_page,
   open_unmarked, plain_marks, posts_among, saved_film, stroke, twin_after, wait_and_draw,
 }
-import ./world { World, gentle_heat }
+import ./world { World, opening_heat }
 
 with test_tabs
 
@@ -142,7 +142,7 @@ test "no flaws are marked among dots, where posts have been pulled" {
   var pulled = saved_film(tab).world
   expect pulled.oils.posts().is_empty()
   for _ in 0..30 * 60 {
-    pulled.step(gentle_heat)
+    pulled.step(opening_heat)
     expect pulled.marks.all.is_empty() and pulled.marks.ripples.is_empty()
   }
 

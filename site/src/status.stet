@@ -1,10 +1,10 @@
 // What the controls show of the studio.
 import ./film { Setting }
 import ./studio { Studio }
-import ./world { gentle_heat }
+import ./world { opening_heat }
 
 pub data Status {
-  heat: Setting = gentle_heat,
+  heat: Setting = opening_heat,
   is_paused: Bool = false,
   can_undo: Bool = false,
   can_redo: Bool = false,

@@ -39,7 +39,7 @@ pub fn Studio.step(edit self) {
   claim if @is_paused {
     identical(self, old self)
   } else {
-    World.step.calls.size == 1 and @film.world.plate.oven == @film.heat
+    World.step.calls.size == 1 and @film.world.plate.heat == @film.heat
   }
 
   claim @film.heat == old @film.heat and identical(self, Studio { ..old self, film: @film })

@@ -56,7 +56,7 @@ pub fn Sweeper.sweep(edit self, edit oils: Oils, plate: Plate) {
     spec before = oils
 
     dice = dice *% 1664525 +% 1013904223
-    trade = propose(oils.slope(plate, border), plate.heat(owner(border)), u8(dice >> 24))
+    trade = propose(oils.slope(plate, border), plate.heat_at(owner(border)), u8(dice >> 24))
     oils.try_swap(plate, border, trade, u16.wrap(dice >> 8))
     proof whole_cost.follows_local_cost(before, oils, plate, border)
   }

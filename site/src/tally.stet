@@ -19,7 +19,7 @@ pub fn Tally.of(world: World, lens: Lens) -> Tally? {
     forks: count_in_view(world.marks, :fork, lens),
     loose_ends: count_in_view(world.marks, :loose_end, lens),
     canceled_pairs: world.marks.canceled_pairs,
-    was_melting: is_melting(world.plate.oven),
+    was_melting: is_melting(world.plate.heat),
   }
 }
 

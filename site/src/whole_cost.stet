@@ -23,7 +23,7 @@ spec fn up_to(oils: Oils, plate: Plate, end: Int) -> Int {
 }
 
 spec fn of_cell(oils: Oils, plate: Plate, cell: Cell) -> Int {
-  cost.of_cell(oils.gold[cell], plate.heat(cell), plate.lure(cell))
+  cost.of_cell(oils.gold[cell], plate.heat_at(cell), plate.lure(cell))
 }
 
 pub proof fn follows_local_cost(before: Oils, after: Oils, plate: Plate, border: Border) {

@@ -13,7 +13,7 @@ import ./tools { Dab, Percent, Tool }
 import ./whole_cost
 
 // Warm enough for forks and loose ends to wander, and too cool to make new ones.
-pub const gentle_heat: Heat = 48
+pub const opening_heat: Heat = 48
 
 // From this heat up, the stripes dissolve.
 const melting_heat: Heat = 112
@@ -32,7 +32,6 @@ pub type World {
   pub readonly sketch: Sketch = Sketch(),
 }
 
-// A saved film knows each field by the name that it was first saved under.
 pub World is Bytes { oils as "film" }
 
 pub fn World.new(seed: u32) -> World {
@@ -45,37 +44,37 @@ pub fn World.new(seed: u32) -> World {
 }
 
 // Moves the world on by a sixtieth of a second.
-pub fn World.step(edit self, oven: Heat) {
+pub fn World.step(edit self, heat: Heat) {
   claim @oils.total_gold() == old @oils.total_gold() and @oils.total_ink() == old @oils.total_ink()
   claim @oils.has_posts_of(old @oils) and @plate.has_coats_of(old @plate)
   claim @oils.has_mixtures_of(old @oils)
   claim @sketch.is_blank()
-  claim if oven >= melting_heat { @marks.canceled_pairs == old @marks.canceled_pairs }
+  claim if heat >= melting_heat { @marks.canceled_pairs == old @marks.canceled_pairs }
 
   // With the heat off and the lamp's warmth gone, the film's cost doesn't rise.
-  spec heated = (old @plate).with_oven(oven)
-  claim if oven == 0 and (old @plate).has_no_warmth() {
+  spec heated = (old @plate).with_heat(heat)
+  claim if heat == 0 and (old @plate).has_no_warmth() {
     whole_cost.of(@oils, heated) <= whole_cost.of(old @oils, heated)
   }
 
   // Every swap is judged at this heat, so that rule holds outside the lamp's patch too.
   claim before Oils.try_swap(_, plate, _, _, _) { identical(plate, heated) }
-  claim @plate.oven == oven and @plate.has_cooled_from(old @plate)
+  claim @plate.heat == heat and @plate.has_cooled_from(old @plate)
 
   // From here on, the oils themselves follow the grooves.
   @sketch = Sketch()
 
   // If this waited for the next survey, a film that had just cooled would seem to have no flaws.
-  has_crossed_melting = is_melting(oven) != is_melting(@plate.oven)
-  @sweep(oven)
+  has_crossed_melting = is_melting(heat) != is_melting(@plate.heat)
+  @sweep(heat)
   @plate.fade()
   if has_crossed_melting or @age % steps_per_survey == 0 { @survey() }
   @marks.step()
   @age += 1
 }
 
-fn World.sweep(edit self, oven: Heat) {
-  @plate.oven = oven
+fn World.sweep(edit self, heat: Heat) {
+  @plate.heat = heat
   @sweeper.sweep(edit @oils, @plate)
 }
 
@@ -104,12 +103,12 @@ fn has_stripes(oils: Oils, plate: Plate, cell: Cell) -> Bool {
   claim if every side in 0..6 {
     capacity * 46 / 100 <= oils.mixture(neighbor(cell, side)) <= capacity * 54 / 100
   } {
-    result == not is_melting(plate.heat(cell))
+    result == not is_melting(plate.heat_at(cell))
   }
 
   // Paint can't get under a post, so a post goes by the cell beside it.
   place = if oils.is_post[cell] { neighbor(cell, 0) } else { cell }
-  not is_melting(plate.heat(cell)) and is_in_even_patch(oils, place)
+  not is_melting(plate.heat_at(cell)) and is_in_even_patch(oils, place)
 }
 
 // A pulled post leaves a cell that missed the paint, so an odd one out goes by its neighbors. It
@@ -169,7 +168,7 @@ pub fn World.touch(edit self, dab: Dab) {
 pub spec fn World.differs_only_by(self, tool: Tool, earlier: World) -> Bool {
   identical(@marks, earlier.marks)
     and @oils.ties == earlier.oils.ties
-    and @plate.oven == earlier.plate.oven
+    and @plate.heat == earlier.plate.heat
     and (@plate.has_coats_of(earlier.plate) or tool is :post | :pull)
     and (identical(@sketch, earlier.sketch) or tool is :comb | :paint)
     and every cell in 0..cell_count {
@@ -249,9 +248,9 @@ fn World.pull_posts(edit self, cells: [Cell]) {
 }
 
 // Only proofs use these two, since they can't call a function that edits.
-fn World.after_step(self, oven: Heat) -> World {
+fn World.after_step(self, heat: Heat) -> World {
   var world = self
-  world.step(oven)
+  world.step(heat)
   world
 }
 
@@ -264,9 +263,9 @@ fn World.after_dab(self, dab: Dab) -> World {
 spec fn World.unsketched(self) -> World { World { ..self, sketch: Sketch() } }
 
 // A sketch is only a drawing. The film plays, and is combed, just as if there had been none.
-pub proof fn sketch_changes_nothing(world: World, dab: Dab, oven: Heat) {
-  claim if world.after_step(oven) returns sketched {
-    if world.unsketched().after_step(oven) returns plain { identical(sketched, plain) }
+pub proof fn sketch_changes_nothing(world: World, dab: Dab, heat: Heat) {
+  claim if world.after_step(heat) returns sketched {
+    if world.unsketched().after_step(heat) returns plain { identical(sketched, plain) }
   }
 
   claim if dab.tool == :comb and world.after_dab(dab) returns sketched {

@@ -3,13 +3,13 @@ import ./tools { least_gold, most_gold }
 
 const middle: Vec2 = vec2(152, 92)
 
-fn play_seconds(edit world: World, seconds: u8, oven: Heat = gentle_heat) {
-  for _ in 0..Int(seconds) * 60 { world.step(oven) }
+fn play_seconds(edit world: World, seconds: u8, heat: Heat = opening_heat) {
+  for _ in 0..Int(seconds) * 60 { world.step(heat) }
 }
 
 fn flaw_count(world: World) -> Int { world.marks.all.count(mark => mark.state == :present) }
 
-test "in gentle heat, most flaws cancel in pairs" {
+test "at the opening heat, most flaws cancel in pairs" {
   set_time_limit(120s)
   var world = World(1)
   play_seconds(edit world, 1)
@@ -26,17 +26,17 @@ fn opened_for(seconds: u8) -> World {
 }
 
 // Takes a step, and returns where each flash that it began is.
-fn flashes_in_step(edit world: World, oven: Heat = gentle_heat) -> List<Vec2> {
-  world.step(oven)
+fn flashes_in_step(edit world: World, heat: Heat = opening_heat) -> List<Vec2> {
+  world.step(heat)
   world.marks.ripples.filter(ripple => ripple.progress < 0.02).map(ripple => ripple.at)
 }
 
 test "melting the whole film cancels nothing" {
   set_time_limit(120s)
-  oven: Heat = each(112, 160)
+  heat: Heat = each(112, 160)
   var world = opened_for(2)
   pairs = world.marks.canceled_pairs
-  for _ in 0..60 { expect flashes_in_step(edit world, oven: oven).is_empty() }
+  for _ in 0..60 { expect flashes_in_step(edit world, heat: heat).is_empty() }
   expect world.marks.canceled_pairs == pairs and world.marks.all.is_empty()
 }
 
@@ -46,7 +46,7 @@ test "nothing flashes where the lamp melts the film, though pairs still do elsew
   for _ in 0..180 {
     world.touch(Dab { tool: :warm, at: middle })
     for at in flashes_in_step(edit world) {
-      expect world.plate.heat(cell_at(at)) < 112
+      expect world.plate.heat_at(cell_at(at)) < 112
       flashes += 1
     }
   }
@@ -262,7 +262,7 @@ test "the same seed, heat and strokes always move the oils in the same way" {
   }
 
   world.touch(Dab { tool: :pull, at: vec2(0, 165) })
-  for oven in [48, 160, 0] { play_seconds(edit world, 1, oven: Heat(oven)) }
+  for heat in [48, 160, 0] { play_seconds(edit world, 1, heat: Heat(heat)) }
   expect checksum(world) == 316_598_390
 }
 
@@ -270,7 +270,7 @@ test "the same seed, heat and strokes always move the oils in the same way" {
 fn recast(share: Percent) -> World {
   var world = World(7)
   world.paint(cells_within(middle, 400), share)
-  play_seconds(edit world, 4, oven: 160)
+  play_seconds(edit world, 4, heat: 160)
   play_seconds(edit world, 5)
   world
 }
@@ -295,7 +295,7 @@ test "every share that can be painted finds a pattern with nothing to grow from"
   // This film has never had a pattern, and each share gets a seed of its own.
   var world = World { ..blank(), sweeper: Sweeper(u32(share)) }
   world.paint(cells_within(middle, 400), share)
-  play_seconds(edit world, 1, oven: 160)
+  play_seconds(edit world, 1, heat: 160)
   play_seconds(edit world, 5)
   expect scarcer_cover(world, share) >= 15
 }
