@@ -1,9 +1,9 @@
 // How marks look. Offsets and sizes are in cells, measured from a mark's center.
 import shading { Rgb, Rgba, Vec2, rgb, saturate, smoothstep, vec2 }
-import ./marks { Mark, Ripple }
+import ./marks { Mark, Flash }
 
 pub const badge_reach: F32 = 2.8
-pub const ripple_reach: F32 = 11
+pub const flash_reach: F32 = 11
 
 const badge_radius: F32 = 1.7
 
@@ -36,11 +36,11 @@ fn distance_to_arm(at: Vec2, tip: Vec2) -> F32 {
   (at - tip * saturate(at.dot(tip) / tip.length_squared())).length()
 }
 
-// A flash as the two marks meet, and then a ring that spreads and fades.
-pub fn ring(ripple: Ripple, offset: Vec2) -> Rgba {
-  left = 1 - saturate((ripple.progress - 0.25) / 0.75)
-  radius = (ripple_reach - 1) * (1 - left * left)
+// A flash is a glare as the two marks meet, and then a ring that spreads and fades.
+pub fn glare_and_ring(flash: Flash, offset: Vec2) -> Rgba {
+  left = 1 - saturate((flash.progress - 0.25) / 0.75)
+  radius = (flash_reach - 1) * (1 - left * left)
   line = smoothstep(0.25 + left * 0.5, 0, (offset.length() - radius).abs()) * left
-  flash = smoothstep(4.5, 0, offset.length()).powi(2) * left.powi(4)
-  rgb(0.85, 1, 1).with_alpha(saturate(line + flash) * smoothstep(0.15, 0.27, ripple.progress))
+  glare = smoothstep(4.5, 0, offset.length()).powi(2) * left.powi(4)
+  rgb(0.85, 1, 1).with_alpha(saturate(line + glare) * smoothstep(0.15, 0.27, flash.progress))
 }

@@ -16,7 +16,7 @@ test "a film that's read back goes on exactly as the one that was saved" {
   var saved = Film { world: World(7), heat: 60 }
   for _ in 0..100 { saved.world.step(48) }
   use_each_tool(edit saved.world, 50)
-  expect not saved.world.marks.ripples.is_empty()
+  expect not saved.world.marks.flashes.is_empty()
   var opened = read(write(saved)) else panic("a saved film opens")
   expect opened == saved
   for heat in [60, 160, 0] {

@@ -1,5 +1,5 @@
 // The marks that follow flaws from one survey to the next. When two flaws vanish together, their
-// marks slide into each other and leave a ripple. The film's edges are joined, so every distance
+// marks slide into each other and leave a flash. The film's edges are joined, so every distance
 // here is by the short way.
 import bytes { Bytes }
 import shading { Vec2, saturate }
@@ -18,7 +18,7 @@ const widest_pair: F32 = stripe_spacing * 2
 const last_gap: F32 = 0.01
 
 const fade_per_step: F32 = 1.0 / 50
-const ripple_per_step: F32 = 1.0 / 80
+const flash_per_step: F32 = 1.0 / 80
 
 // A mark is `lost` if its flaw has gone, and `canceled` if another mark's went with it. It's
 // `hidden` if its flaw is where flaws aren't marked, and then all that it does is fade.
@@ -28,16 +28,16 @@ pub type State = present | lost | canceled | hidden
 pub data Mark { kind: Kind, at: Vec2, goal: Vec2, strength: F32 = 0, state: State = :present }
 
 // `progress` runs from 0 to 1.
-pub data Ripple { at: Vec2, progress: F32 = 0 }
+pub data Flash { at: Vec2, progress: F32 = 0 }
 
 pub type Marks {
   pub readonly all: List<Mark> = [],
-  pub readonly ripples: List<Ripple> = [],
+  pub readonly flashes: List<Flash> = [],
   pub readonly canceled_pairs: Int = 0,
   last_found: List<Flaw> = [],
 }
 
-pub Marks is Bytes
+pub Marks is Bytes { flashes as "ripples" }
 
 pub fn Marks.new() -> Marks { Marks {} }
 
@@ -54,9 +54,9 @@ pub fn Marks.follow(edit self, found: [Flaw], is_hidden: fn(Vec2) -> Bool) {
     @canceled_pairs == old @canceled_pairs
   }
 
-  // Each pair that's counted is two more canceled marks, and one more ripple.
+  // Each pair that's counted is two more canceled marks, and one more flash.
   claim @canceled_marks() - old @canceled_marks() == 2 * (@canceled_pairs - old @canceled_pairs)
-  claim @ripples.size - old @ripples.size == @canceled_pairs - old @canceled_pairs
+  claim @flashes.size - old @flashes.size == @canceled_pairs - old @canceled_pairs
 
   for edit mark in @all {
     if mark.state == :present { mark.state = :lost }
@@ -82,7 +82,7 @@ pub fn Marks.follow(edit self, found: [Flaw], is_hidden: fn(Vec2) -> Bool) {
   spec matched = self
   for index in 0..@all.size {
     invariant @changed_only_lost(matched)
-    invariant @ripples.size - old @ripples.size == @canceled_pairs - old @canceled_pairs
+    invariant @flashes.size - old @flashes.size == @canceled_pairs - old @canceled_pairs
     invariant @canceled_marks() - matched.canceled_marks()
       == 2 * (@canceled_pairs - matched.canceled_pairs)
     invariant if every mark in matched.all { mark.state != :lost } {
@@ -132,7 +132,7 @@ fn Marks.match_up(edit self, edit flaws: List<Flaw>, reach: F32) {
 }
 
 fn Marks.try_to_cancel(edit self, first: Size) {
-  claim @ripples.size - old @ripples.size == @canceled_pairs - old @canceled_pairs
+  claim @flashes.size - old @flashes.size == @canceled_pairs - old @canceled_pairs
   claim @changed_only_lost(old self)
   claim @canceled_marks() - old @canceled_marks() == 2 * (@canceled_pairs - old @canceled_pairs)
 
@@ -143,7 +143,7 @@ fn Marks.try_to_cancel(edit self, first: Size) {
 
   middle = wrapped(@all[first].goal + way_between(@all[first].goal, @all[second].goal) / 2)
   for index in [first, second] { (@all[index].goal, @all[index].state) = (middle, :canceled) }
-  @ripples.push(Ripple { at: middle })
+  @flashes.push(Flash { at: middle })
   @canceled_pairs += 1
 }
 
@@ -169,7 +169,7 @@ fn nearest(count: Size, from: Vec2, reach: F32, place: fn(Size) -> Vec2?) -> Siz
 
 pub fn Marks.step(edit self) {
   // Only a survey cancels a mark or brings one back, and a hidden mark stands still.
-  claim @canceled_pairs == old @canceled_pairs and @ripples.size <= old @ripples.size
+  claim @canceled_pairs == old @canceled_pairs and @flashes.size <= old @flashes.size
   claim every mark in @all {
     any earlier in old @all {
       mark.state == earlier.state and (mark.state != :hidden or identical(mark.at, earlier.at))
@@ -185,9 +185,9 @@ pub fn Marks.step(edit self) {
     mark.strength = saturate(mark.strength + fade)
   }
 
-  for edit ripple in @ripples { ripple.progress += ripple_per_step }
+  for edit flash in @flashes { flash.progress += flash_per_step }
   @all.retain(mark => mark.strength > 0)
-  @ripples.retain(ripple => ripple.progress < 1)
+  @flashes.retain(flash => flash.progress < 1)
 }
 
 fn glide(from: Vec2, goal: Vec2, share: F32) -> Vec2 {

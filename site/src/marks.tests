@@ -28,14 +28,14 @@ test "a mark glides after a flaw that hops, and takes its new kind" {
 test "two flaws that vanish together cancel halfway between them" {
   three: List<Flaw> = [fork(20), loose_end(28), fork(32)]
   marks = after([three, three, [fork(32)]])
-  expect marks.canceled_pairs == 1 and marks.ripples.map(ripple => ripple.at) == [vec2(24, 50)]
+  expect marks.canceled_pairs == 1 and marks.flashes.map(flash => flash.at) == [vec2(24, 50)]
   expect marks.all.map(mark => mark.state) == [:canceled, :canceled, :present]
   expect (marks.all[0].at - marks.all[1].at).length() < 0.1
 }
 
 test "flaws that vanish far apart only fade" {
   marks = after([[fork(20), loose_end(60)], []])
-  expect marks.canceled_pairs == 0 and marks.ripples.is_empty()
+  expect marks.canceled_pairs == 0 and marks.flashes.is_empty()
 }
 
 test "a pair that only flickers isn't counted" {
@@ -48,7 +48,7 @@ test "a pair that only flickers isn't counted" {
 
 test "nothing is left once the flaws have gone" {
   marks = after([[fork(20), loose_end(24), fork(26)], [], [], []])
-  expect marks.all.is_empty() and marks.ripples.is_empty() and marks.canceled_pairs == 1
+  expect marks.all.is_empty() and marks.flashes.is_empty() and marks.canceled_pairs == 1
 }
 
 test "the marks that are present are just the latest flaws" (surveys: List<List<(Kind, u8)>>) {
@@ -68,7 +68,7 @@ fn in_order(flaw: Flaw) -> (F32, Int) { (flaw.at.x, Int(flaw.kind)) }
 
 test "two flaws that wobble or hop into hiding don't cancel" {
   marks = after([[fork(195), loose_end(200)], [fork(203), loose_end(each(201, 207))]])
-  expect marks.canceled_pairs == 0 and marks.ripples.is_empty()
+  expect marks.canceled_pairs == 0 and marks.flashes.is_empty()
 }
 
 test "a flaw that hops into hiding is no partner for one that has gone" {
@@ -102,7 +102,7 @@ test "flaws that are still there never cancel, and no mark moves, whatever hides
   for (from, to) in covers {
     marks.follow(flaws, at => F32(from) <= at.x <= F32(to))
     for _ in 0..12 { marks.step() }
-    expect marks.canceled_pairs == 0 and marks.ripples.is_empty()
+    expect marks.canceled_pairs == 0 and marks.flashes.is_empty()
     expect marks.all.all(mark => (mark.at - mark.goal).length() < 0.01)
   }
 }
@@ -121,7 +121,7 @@ test "the mark of a flaw that wobbles into hiding doesn't go to another flaw" {
 test "two flaws that only slip over the film's edge don't cancel, hidden there or not" {
   (from, to): (F32, F32) = each((0.0, 305.5), (305.5, 0.0))
   marks = after([flaws_down(from), flaws_down(to)])
-  expect marks.canceled_pairs == 0 and marks.ripples.is_empty()
+  expect marks.canceled_pairs == 0 and marks.flashes.is_empty()
 }
 
 fn flaws_down(x: F32) -> List<Flaw> { [fork(x), Flaw { kind: :loose_end, at: vec2(x, 57) }] }
@@ -176,7 +176,7 @@ test "marks follow two flaws that hop over the left edge, and don't cross the fi
   var marks = shown(by_left_edge)
   marks.follow(over_left_edge, _ => false)
   for _ in 0..180 {
-    expect marks.canceled_pairs == 0 and marks.ripples.is_empty() and marks.all.size == 2
+    expect marks.canceled_pairs == 0 and marks.flashes.is_empty() and marks.all.size == 2
     expect marks.all.all(mark => -0.5 < mark.at.x < 10 or 296.5 < mark.at.x < 306.5)
     marks.step()
   }
@@ -190,7 +190,7 @@ test "the marks of two flaws that hop over an edge into hiding fade where they w
   for _ in 0..40 { marks.step() }
   expect marks.all.map(mark => Flaw { kind: mark.kind, at: mark.at }) == by_left_edge
   for _ in 0..20 { marks.step() }
-  expect marks.all.is_empty() and marks.canceled_pairs == 0 and marks.ripples.is_empty()
+  expect marks.all.is_empty() and marks.canceled_pairs == 0 and marks.flashes.is_empty()
 }
 
 test "a pair that meets across an edge counts once, and flashes halfway by the short way" {
@@ -200,15 +200,15 @@ test "a pair that meets across an edge counts once, and flashes halfway by the s
   )
   var marks = shown(each(pair_at(one, other), pair_at(other, one)))
   marks.follow([], _ => false)
-  expect marks.canceled_pairs == 1 and marks.ripples.size == 1
-  expect (marks.ripples[0].at - halfway).length() < 0.01
+  expect marks.canceled_pairs == 1 and marks.flashes.size == 1
+  expect (marks.flashes[0].at - halfway).length() < 0.01
 }
 
 test "flaws that face each other from the top and bottom edges are 55 cells apart, and only fade" {
   var marks = shown(pair_at(vec2(150, 2), vec2(150, 182)))
   marks.follow([], _ => false)
   for _ in 0..60 { marks.step() }
-  expect marks.all.is_empty() and marks.canceled_pairs == 0 and marks.ripples.is_empty()
+  expect marks.all.is_empty() and marks.canceled_pairs == 0 and marks.flashes.is_empty()
 }
 
 // Steps along sides 0 and 1. Two spots may be a wobble, a hop or a pair apart, or more. But none is
@@ -263,9 +263,9 @@ test "marks and flashes do just the same at every edge and corner as in the midd
       for k, marks in history(surveys, origin) {
         model = expected[k]
         expect marks.canceled_pairs == model.canceled_pairs
-        expect marks.ripples.size == model.ripples.size and marks.all.size == model.all.size
-        for n, ripple in model.ripples {
-          expect lies(marks.ripples[n].at, ripple.at - center_of(middle), origin)
+        expect marks.flashes.size == model.flashes.size and marks.all.size == model.all.size
+        for n, flash in model.flashes {
+          expect lies(marks.flashes[n].at, flash.at - center_of(middle), origin)
         }
 
         for n, mark in model.all {

@@ -168,7 +168,7 @@ pub fn twin_after(seconds: u8, heat: Heat = opening_heat) -> World {
 pub fn plain_marks(marks: Marks) -> List<Mark> {
   marks.all
     .filter(mark => mark.strength == 1 and is_in_the_clear(mark.at))
-    .filter(mark => marks.ripples.all(ripple => (ripple.at - mark.at).length() > 11))
+    .filter(mark => marks.flashes.all(flash => (flash.at - mark.at).length() > 11))
 }
 
 // What the card should say in the small window.

@@ -3,7 +3,7 @@ import browser
 import gpu
 import graphics { Fragment, Frame, RenderPass }
 import shading { Vec2, black, vec2 }
-import ./badges { badge_reach, ripple_reach }
+import ./badges { badge_reach, flash_reach }
 import ./fittings { post_reach }
 import ./gloss
 import ./lattice { center_of }
@@ -47,10 +47,10 @@ fn draw_marks(edit pass: RenderPass, marks: Marks, lens: Lens, pixel_size: F32) 
     (pixel, mark) => badges.badge(mark, from_center(pixel, badge_reach), pixel_size),
   )
   pass.draw_quads(
-    gpu.Buffer.of(marks.ripples),
+    gpu.Buffer.of(marks.flashes),
     :alpha,
-    ripple => lens.square(ripple.at, ripple_reach),
-    (pixel, ripple) => badges.ring(ripple, from_center(pixel, ripple_reach)),
+    flash => lens.square(flash.at, flash_reach),
+    (pixel, flash) => badges.glare_and_ring(flash, from_center(pixel, flash_reach)),
   )
 }
 

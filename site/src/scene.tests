@@ -17,7 +17,7 @@ fn expect_oil_of(tab: BrowserTab, twin: World) {
     .filter(
       cell => cell % 7 == 0 and twin.marks.all.all(mark => (mark.at - center_of(cell)).length() > 4)
     )
-    .filter(cell => twin.marks.ripples.all(ripple => (ripple.at - center_of(cell)).length() > 12))
+    .filter(cell => twin.marks.flashes.all(flash => (flash.at - center_of(cell)).length() > 12))
     .sorted_by(cell => twin.oils.gold[cell])
   for k in 0..10 {
     expect look_on_film(tab, center_of(cells[k])) == :ink
@@ -44,8 +44,8 @@ test "forks and loose ends are marked where they are, and counted, and flash as 
   }
 
   flashes =
-    marks.ripples.filter(ripple => 0.24 < ripple.progress < 0.33 and is_in_the_clear(ripple.at))
-  expect flashes.size > 0 and flashes.all(ripple => look_on_film(tab, ripple.at) == :white)
+    marks.flashes.filter(flash => 0.24 < flash.progress < 0.33 and is_in_the_clear(flash.at))
+  expect flashes.size > 0 and flashes.all(flash => look_on_film(tab, flash.at) == :white)
 
   expect card(tab) == card_for(marks)
 }
@@ -143,7 +143,7 @@ test "no flaws are marked among dots, where posts have been pulled" {
   expect pulled.oils.posts().is_empty()
   for _ in 0..30 * 60 {
     pulled.step(opening_heat)
-    expect pulled.marks.all.is_empty() and pulled.marks.ripples.is_empty()
+    expect pulled.marks.all.is_empty() and pulled.marks.flashes.is_empty()
   }
 
   expect card_for(pulled.marks) == no_flaws

@@ -28,7 +28,7 @@ fn opened_for(seconds: u8) -> World {
 // Takes a step, and returns where each flash that it began is.
 fn flashes_in_step(edit world: World, heat: Heat = opening_heat) -> List<Vec2> {
   world.step(heat)
-  world.marks.ripples.filter(ripple => ripple.progress < 0.02).map(ripple => ripple.at)
+  world.marks.flashes.filter(flash => flash.progress < 0.02).map(flash => flash.at)
 }
 
 test "melting the whole film cancels nothing" {
