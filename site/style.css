@@ -16,7 +16,7 @@ canvas:focus-visible { outline: 3px solid #fff; outline-offset: -3px; }
 
 .no-gpu { position: fixed; inset: 45% 1rem auto; text-align: center; }
 
-/* The legend lets the pointer through, so that the film under it can be combed too. */
+/* The card lets the pointer through, so that the film under it can be combed too. */
 .legend { position: fixed; top: 12px; left: 12px; padding: 10px 16px 12px; pointer-events: none; }
 .legend h1 { margin: 0 0 6px; font: italic 600 1.15rem/1.3 Georgia, serif; color: #ffd36b; }
 .legend ul { display: grid; gap: 3px; margin: 0; padding: 0; list-style: none; }
@@ -55,7 +55,7 @@ canvas:focus-visible ~ .dock #keys { display: block; }
 .notices { position: fixed; top: 74px; right: 12px; display: grid; gap: 6px; justify-items: end; pointer-events: none; }
 .notices p { margin: 0; padding: 8px 14px; border-color: #ffc233; font-size: 0.85rem; }
 
-/* On a phone there's no room for a row beside the legend. */
+/* On a phone there's no room for a row beside the card. */
 @media (max-width: 30rem) {
   .toolbar { flex-direction: column; }
   .notices { inset: 140px 70px auto 12px; justify-items: start; }

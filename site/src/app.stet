@@ -7,19 +7,19 @@ import graphics
 import router
 import shading { Vec2, vec2 }
 import widgets/shortcuts
-import ./controls { Dock }
+import ./card { Card }
+import ./card_counts { CardCounts }
+import ./dock { Dock }
 import ./film { Film, Setting }
 import ./film_file
 import ./hand { Hand }
 import ./keeper { Kept }
-import ./legend { Legend }
 import ./lens { Lens }
 import ./oils { Oils }
-import ./picture
 import ./relief { calm_freshness }
+import ./scene
 import ./status { Status }
 import ./studio { Studio, out_of_sight }
-import ./tally { Tally }
 import ./toolbar { Command, Toolbar }
 import ./tools { Tool }
 import ./world { World, is_melting }
@@ -56,7 +56,7 @@ var screen: HTMLCanvasElement? = none
 var has_gpu: Bool? = none
 var is_loading = true
 live is_shown = @has_gpu == true and not @is_loading
-var tally: Tally? = none
+var counts: CardCounts? = none
 var status = Status {}
 var was_file_refused = false
 
@@ -152,7 +152,7 @@ fn lift_hand() {
 
 // While the film can't be seen, a move only lifts the tool off it.
 fn move_hand(to: Vec2, is_pressed: Bool) {
-  @requests.push(:move(controls.tool, to, is_pressed and @is_shown))
+  @requests.push(:move(dock.tool, to, is_pressed and @is_shown))
 }
 
 // A browser may take its GPU away, as after a long sleep, and then have none for a while.
@@ -219,7 +219,7 @@ task work {
 fn carry_out(edit studio: Studio, request: Request) {
   match request {
     :tick => {
-      studio.choose(controls.tool, controls.paint)
+      studio.choose(dock.tool, dock.paint)
       studio.rest_hand()
       studio.step()
       keeper.note_frame(studio.is_paused)
@@ -228,7 +228,7 @@ fn carry_out(edit studio: Studio, request: Request) {
       show(studio, if studio.is_paused { 1 } else { calm_freshness })
     }
     :move(tool, to, is_pressed) => {
-      studio.choose(tool, controls.paint)
+      studio.choose(tool, dock.paint)
       studio.move_hand(to, is_pressed)
     }
     :let_go => if studio.is_in_stroke {
@@ -275,7 +275,7 @@ fn take_picture(studio: Studio) {
   sheet.width = canvas.width
   sheet.height = canvas.height
   freshness: F32 = if studio.is_paused { 1 } else { 0 }
-  picture.draw(sheet, lens_of(canvas), studio.film.world, none, controls.shows_marks, freshness)
+  scene.draw(sheet, lens_of(canvas), studio.film.world, none, dock.shows_marks, freshness)
   download_picture(sheet)
 }
 
@@ -328,9 +328,9 @@ fn show(studio: Studio, freshness: F32) {
   canvas = @screen else return
   graphics.resize_to_display(canvas)
   lens = lens_of(canvas)
-  @tally = Tally.of(studio.film.world, lens)
+  @counts = CardCounts.of(studio.film.world, lens)
   if @has_gpu != true { return }
-  picture.draw(canvas, lens, studio.film.world, studio.hand.dab, controls.shows_marks, freshness)
+  scene.draw(canvas, lens, studio.film.world, studio.hand.dab, dock.shows_marks, freshness)
 }
 
 fn lens_of(canvas: HTMLCanvasElement) -> Lens {
@@ -371,7 +371,7 @@ view Page() {
       on.keyup={if event.key == " " and @presser == :keyboard { steer(Vec2.zero(), false) }}
       on.blur={if @presser == :keyboard { lift_hand() }}
     ></canvas>
-    <Legend tally={@tally} is_set_to_melt={is_melting(@status.heat)}/>
+    <Card counts={@counts} is_set_to_melt={is_melting(@status.heat)}/>
     <Dock heat={@status.heat} on.heat={@requests.push(:set_heat(value))}/>
     <Toolbar
       is_shown={@is_shown}

@@ -7,7 +7,7 @@ pub const flash_reach: F32 = 11
 
 const badge_radius: F32 = 1.7
 
-// style.css gives the legend the same two colors.
+// style.css gives the card the same two colors.
 const fork_color: Rgb = rgb(0.1, 1, 0.8)
 const loose_end_color: Rgb = rgb(1, 0.22, 0.7)
 const backing: Rgb = rgb(0.003, 0.004, 0.015)

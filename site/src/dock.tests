@@ -4,7 +4,6 @@ import ./page_helpers {
   Look, canvas, card, card_for, look_at, look_on_film, open_file, open_page, pick, plain_marks,
   saved_file, steps_in, stroke, twin_after, wait_and_draw,
 }
-import ./tools { Tool }
 import ./world { World, opening_heat }
 
 with test_tabs

@@ -1,13 +1,12 @@
 // What the page draws: the oils, the marks and what each tool does.
-import shading { vec2 }
 import test_tabs { BrowserTab, wait }
 import ./flaws { Kind }
-import ./lattice { cells_within, center_of }
+import ./lattice { cells_within }
 import ./page_helpers {
   Look, Shape, canvas, card, card_for, is_in_the_clear, look_at, look_on_film, open_page,
   open_unmarked, plain_marks, posts_among, saved_film, stroke, twin_after, wait_and_draw,
 }
-import ./world { World, opening_heat }
+import ./world { opening_heat }
 
 with test_tabs
 

@@ -1,4 +1,4 @@
-// What the controls show of the studio.
+// What the dock and the toolbar show of the studio.
 import ./film { Setting }
 import ./studio { Studio }
 import ./world { opening_heat }

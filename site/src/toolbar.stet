@@ -1,4 +1,4 @@
-// The controls that work on the whole film.
+// The toolbar, at the top right of the page: the commands that work on the whole film.
 import browser
 import icons { Icon }
 import widgets/floating

@@ -226,7 +226,7 @@ fn melt_undo_and_redo(tab: BrowserTab) {
   expect tab.is_disabled("Redo")
 }
 
-test "the controls and the menu are on the screen and clear of the card and the dock" {
+test "the toolbar and its menu are on the screen and clear of the card and the dock" {
   set_time_limit(300s)
   tab = open_blank_tab()
   tab.add_touch_screen()
@@ -247,7 +247,7 @@ test "the controls and the menu are on the screen and clear of the card and the 
   }
 }
 
-test "the controls are reached by Tab, and the touch that closes the menu uses no tool" {
+test "the toolbar is reached by Tab, and the touch that closes the menu uses no tool" {
   set_time_limit(120s)
   tab = open_paused("Post")
   tab.type("Heat", "60")

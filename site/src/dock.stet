@@ -1,4 +1,4 @@
-// The dock of tools and settings.
+// The dock, at the bottom of the page: the tools, the sliders and the Marks switch.
 import icons { Icon }
 import ./cost { Heat }
 import ./film { Setting, hottest_setting }

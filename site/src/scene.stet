@@ -1,4 +1,4 @@
-// Draws the world, from the bottom up. The world keeps nothing on the GPU, so it outlives one.
+// Draws each frame, from the bottom up. The world keeps nothing on the GPU, so it outlives one.
 import browser
 import gpu
 import graphics { Fragment, Frame, RenderPass }

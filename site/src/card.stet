@@ -1,15 +1,16 @@
 // The card that names the page, and counts the marks.
-import ./tally { Tally }
+import ./card_counts { CardCounts }
 
-// The tally is from the film's last step, if it has taken one. So the slider may have moved since,
-// either way.
-pub view Legend(tally: Tally?, is_set_to_melt: Bool) {
+// The counts are from the film's last step, if it has taken one. So the slider may have moved
+// since, either way.
+pub view Card(counts: CardCounts?, is_set_to_melt: Bool) {
+  // Its class isn't "card", since Stet's look has styles of its own for that.
   <header class="panel legend">
     <h1>"Oils Tied Together"</h1>
     <ul>
-      if is_set_to_melt or tally?.was_melting == true {
+      if is_set_to_melt or counts?.was_melting == true {
         <li>"Too hot to count"</li>
-      } else if tally is some(counted) {
+      } else if counts is some(counted) {
         <li class="forks">
           <Symbol><path d="M12 12v6M12 12l-4.5-4M12 12l4.5-4"/></Symbol>
           {counted.forks.with_noun("fork", "forks")}
@@ -21,7 +22,7 @@ pub view Legend(tally: Tally?, is_set_to_melt: Bool) {
       }
       <li class="canceled">
         <Symbol><circle cx="12" cy="12" r="5"/></Symbol>
-        {(tally?.canceled_pairs else 0).with_noun("pair canceled", "pairs canceled")}
+        {(counts?.canceled_pairs else 0).with_noun("pair canceled", "pairs canceled")}
       </li>
     </ul>
   </header>

@@ -1,11 +1,11 @@
-// The figures that the page shows.
+// The figures that the card shows.
 import ./flaws { Kind }
 import ./lens { Lens }
 import ./marks { Marks }
 import ./world { World, is_melting }
 
 // If the film `was_melting`, all of its flaws were hidden, so their counts mean nothing.
-pub type Tally {
+pub type CardCounts {
   pub readonly forks: Int,
   pub readonly loose_ends: Int,
   pub readonly canceled_pairs: Int,
@@ -13,9 +13,9 @@ pub type Tally {
 }
 
 // This is none until the film has first been counted.
-pub fn Tally.of(world: World, lens: Lens) -> Tally? {
+pub fn CardCounts.of(world: World, lens: Lens) -> CardCounts? {
   if world.age == 0 { return none }
-  Tally {
+  CardCounts {
     forks: count_in_view(world.marks, :fork, lens),
     loose_ends: count_in_view(world.marks, :loose_end, lens),
     canceled_pairs: world.marks.canceled_pairs,
