@@ -9,6 +9,7 @@ import shading { Vec2, vec2 }
 import widgets/shortcuts
 import ./card { Card }
 import ./card_counts { CardCounts }
+import ./cost { is_melting }
 import ./dock { Dock }
 import ./film { Film, Setting }
 import ./film_file
@@ -22,7 +23,7 @@ import ./status { Status }
 import ./studio { Studio, out_of_sight }
 import ./toolbar { Command, Toolbar }
 import ./tools { Tool }
-import ./world { World, is_melting }
+import ./world { World }
 
 // Once the world is made, oil is only swapped in a step, at the heat that the slider is set to.
 claim never uses Oils.try_swap except [World.new, World.step]

@@ -1,8 +1,9 @@
 // The figures that the card shows.
+import ./cost { is_melting }
 import ./flaws { Kind }
 import ./lens { Lens }
 import ./marks { Marks }
-import ./world { World, is_melting }
+import ./world { World }
 
 // If the film `was_melting`, all of its flaws were hidden, so their counts mean nothing.
 pub type CardCounts {

@@ -25,6 +25,11 @@ pub type Ties = i16 where -max_ties <= it <= max_ties
 
 pub type Heat = u8
 
+// From this heat up, the stripes dissolve.
+pub const melting_heat: Heat = 112
+
+pub fn is_melting(heat: Heat) -> Bool { heat >= melting_heat }
+
 // How strongly the plate under a cell attracts gold, or ink if it's negative.
 pub type Lure = i8
 

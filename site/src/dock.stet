@@ -1,9 +1,8 @@
 // The dock, at the bottom of the page: the tools, the sliders and the Marks switch.
 import icons { Icon }
-import ./cost { Heat }
+import ./cost { Heat, is_melting }
 import ./film { Setting, hottest_setting }
 import ./tools { Percent, Tool, least_gold, most_gold }
-import ./world { is_melting }
 
 pub var tool = Tool.comb
 pub var paint: Percent = 41

@@ -1,9 +1,10 @@
 // Everything that changes as time passes, which is all of a film but its Heat setting.
 import bytes { Bytes }
 import shading { Vec2 }
-import ./cost { Drops, Heat, capacity, half_full, max_heat, max_lure }
+import ./cost { Drops, Heat, capacity, half_full, is_melting, max_heat, max_lure, melting_heat }
 import ./flaws { Finder }
-import ./lattice { Cell, cell_at, cell_count, cells_within, center_of, is_within, neighbor }
+import ./hiding { is_hidden }
+import ./lattice { Cell, cell_at, cell_count, cells_within, center_of, is_within }
 import ./marks { Marks }
 import ./oils { Oils }
 import ./plate { Plate, cells_under_comb, coat_radius }
@@ -14,11 +15,6 @@ import ./whole_cost
 
 // Warm enough for forks and loose ends to wander, and too cool to make new ones.
 pub const opening_heat: Heat = 48
-
-// From this heat up, the stripes dissolve.
-const melting_heat: Heat = 112
-
-pub fn is_melting(heat: Heat) -> Bool { heat >= melting_heat }
 
 const steps_per_survey = 12
 
@@ -81,48 +77,15 @@ fn World.sweep(edit self, heat: Heat) {
 fn World.survey(edit self) {
   claim every k, mark in old @marks.all {
     if mark.state != :canceled and @marks.all[k].state == :canceled {
-      has_stripes(@oils, @plate, cell_at(mark.goal))
+      not is_hidden(@oils, @plate, cell_at(mark.goal))
     }
   }
 
   // A post counts as gold, or a stripe would seem to fork around the ink that's trapped under one.
   var gold = copy @oils.gold
   for post in @oils.posts() { gold[post] = capacity }
-  @marks.follow(@finder.find(gold), at => not has_stripes(@oils, @plate, cell_at(at)))
+  @marks.follow(@finder.find(gold), at => is_hidden(@oils, @plate, cell_at(at)))
 }
-
-// Only stripes have forks and loose ends.
-fn has_stripes(oils: Oils, plate: Plate, cell: Cell) -> Bool {
-  // A place that has one kind of paint all around it goes by that, whatever it holds itself.
-  claim if every side in 0..6 {
-    not (capacity * 45 / 100 < oils.mixture(neighbor(cell, side)) < capacity * 55 / 100)
-  } {
-    not result
-  }
-
-  claim if every side in 0..6 {
-    capacity * 46 / 100 <= oils.mixture(neighbor(cell, side)) <= capacity * 54 / 100
-  } {
-    result == not is_melting(plate.heat_at(cell))
-  }
-
-  // Paint can't get under a post, so a post goes by the cell beside it.
-  place = if oils.is_post[cell] { neighbor(cell, 0) } else { cell }
-  not is_melting(plate.heat_at(cell)) and is_in_even_patch(oils, place)
-}
-
-// A pulled post leaves a cell that missed the paint, so an odd one out goes by its neighbors. It
-// may have one like it, since two posts can touch across the film's edge.
-fn is_in_even_patch(oils: Oils, cell: Cell) -> Bool {
-  var even_neighbors = 0
-  for side in 0..6 {
-    if is_even(oils.mixture(neighbor(cell, side))) { even_neighbors += 1 }
-  }
-
-  if is_even(oils.mixture(cell)) { even_neighbors > 1 } else { even_neighbors >= 5 }
-}
-
-fn is_even(mixture: Int) -> Bool { (mixture - half_full).abs() < capacity / 20 }
 
 // The gold that a cell is drawn with, which is its own unless the sketch covers it.
 pub fn World.shown_gold(self, cell: Cell) -> Drops {

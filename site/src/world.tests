@@ -177,8 +177,8 @@ test "paint hides flaws from 45% down and from 55% up, and heat does from 112 up
   cell = cell_at(middle)
   for share in least_gold..=most_gold {
     world.paint(cells_within(middle, 3), Percent(share))
-    expect has_stripes(world.oils, Plate(111), cell) == (45 < share < 55)
-    expect not has_stripes(world.oils, Plate(112), cell)
+    expect is_hidden(world.oils, Plate(111), cell) == not (45 < share < 55)
+    expect is_hidden(world.oils, Plate(112), cell)
   }
 }
 
@@ -205,7 +205,7 @@ test "flaws are hidden just as if there had been no posts, whenever they came an
     }
 
     for cell in cells_within(vec2(0, 51), 6) + cells_within(vec2(306, 51), 6) {
-      expect has_stripes(world.oils, world.plate, cell) == not is_for_dots
+      expect is_hidden(world.oils, world.plate, cell) == is_for_dots
     }
   }
 }
@@ -215,7 +215,7 @@ test "a dab of paint hides flaws right up to its rim, and no further" (x: u8, y:
   at = middle + vec2(F32(x), F32(y)) / 256
   world.touch(Dab { tool: :paint, at, paint: 41 })
   for cell in cells_within(at, 20) {
-    expect has_stripes(world.oils, world.plate, cell) == not is_near(center_of(cell), at, 17)
+    expect is_hidden(world.oils, world.plate, cell) == is_near(center_of(cell), at, 17)
   }
 }
 
