@@ -53,6 +53,14 @@ claim before keeper.fetch() { router.query("seed") returned none }
 
 const step_ms = 1000.0 / 60.0
 
+// Frames come a little early or late. Starting with this much time in hand means that on a 60 Hz
+// screen each of them still gets one step.
+const slack_ms = step_ms / 4.0
+
+// A slow machine gets a slower world, since catching up would only make its frames later. So the
+// time in hand stops short of a second step, by the same slack.
+const most_unspent_ms = 2.0 * step_ms - slack_ms
+
 var screen: HTMLCanvasElement? = none
 var has_gpu: Bool? = none
 var is_loading = true
@@ -185,12 +193,10 @@ fn fresh_film(seed: u32) -> Kept { Kept { film: Film { world: World(seed) }, is_
 fn random_seed() -> u32 { u32(Random.below(1_000_000_000)) }
 
 task keep_time {
-  var last_frame = await Window.next_frame(), unspent = step_ms / 4.0
+  var last_frame = await Window.next_frame(), unspent = slack_ms
   loop {
     now = await Window.next_frame()
-
-    // A slow machine gets a slower world, since catching up would only make its frames later.
-    unspent = min(unspent + now - last_frame, 1.75 * step_ms)
+    unspent = min(unspent + now - last_frame, most_unspent_ms)
     last_frame = now
     if not @is_shown or unspent < step_ms { continue }
 

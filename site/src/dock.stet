@@ -2,10 +2,10 @@
 import icons { Icon }
 import ./cost { Heat, is_melting }
 import ./film { Setting, hottest_setting }
-import ./tools { Percent, Tool, least_gold, most_gold }
+import ./tools { Percent, Tool, least_gold, most_gold, opening_paint }
 
 pub var tool = Tool.comb
-pub var paint: Percent = 41
+pub var paint: Percent = opening_paint
 pub var shows_marks = true
 
 table icon_of(choice: Tool) -> icons.Drawing {

@@ -10,6 +10,14 @@ import ./plate { Plate }
 // they go the other way.
 pub type Trade = Int where -capacity <= it <= capacity
 
+// The rise in cost that a warm swap puts up with, for each unit of luck and of heat squared. With
+// the best of luck, that's the cost of a contrast of two drops for each degree.
+const rise_per_luck = 64
+
+// Trading one drop shifts each cell's contrast with its five other neighbors by 1, and the contrast
+// between the two cells by 2. This is the sum of those shifts' squares.
+const squared_shifts = 2 * 5 + 2 * 2
+
 pub type Oils {
   pub readonly gold: List<Drops>,
   pub readonly ties: List<Ties>,
@@ -143,7 +151,7 @@ pub inline fn Oils.try_swap(edit self, plate: Plate, border: Border, trade: Trad
 
   if not @can_swap(border, trade) { return }
   heat = Int(plate.heat_at(owner(border)))
-  if @rise(plate, border, trade) <= heat * heat * 64 * luck { @swap(border, trade) }
+  if @rise(plate, border, trade) <= heat * heat * rise_per_luck * luck { @swap(border, trade) }
 }
 
 spec fn Oils.has_traded(self, border: Border, trade: Trade, earlier: Oils) -> Bool {
@@ -197,10 +205,12 @@ inline fn Oils.rise(self, plate: Plate, border: Border, trade: Trade) -> Int {
   @rise_in_cell(plate, owner(border), -trade)
     + @rise_in_cell(plate, partner(border), trade)
     + @slope_between_cells(border) * trade
-    + (14 * contrast_weight + tie_weight) * trade * trade
+    + (squared_shifts * contrast_weight + tie_weight) * trade * trade
 }
 
-// How the cost around a cell rises when it gains gold from its neighbor on one side.
+// How the cost around a cell rises when it gains gold from its neighbor on one side. Five of its
+// contrasts shift by the gain and the sixth by twice that, and 9 is the sum of five 1s and 2
+// squared.
 proof fn rise_around(before: Oils, after: Oils, plate: Plate, cell: Cell, side: Side, gain: Trade) {
   require after.gold[cell] == before.gold[cell] + gain
   require every k in 0..6 {

@@ -8,6 +8,21 @@ import ./lattice { Cell, cell_count, cells_within, center_of }
 // Posts are at least twice this far apart, so their coats never overlap.
 pub const coat_radius: F32 = 2.1
 
+// This is weaker than a fresh groove, which has `max_lure`, but it holds a gold stripe to a fence.
+const coat_lure = 90
+
+// Each dab of the lamp closes one part in this many of the gap to its full heat. So a patch melts
+// over a few frames, and not at a touch.
+const warming_lag = 6
+
+// The comb presses fully this far ahead of its center and behind it, and not at all beyond its
+// reach. Dabs are a cell apart, so it misses nothing, and it's thin enough to follow a curve.
+const comb_firm_reach: F32 = 1.5
+const comb_reach: F32 = 4
+
+// Its two ends ease off over about half a stripe, so that its grooves blend into the pattern.
+const comb_taper: F32 = 4
+
 // `heat` is the Heat setting of the last step, and `warmth` is where the lamp has made the plate
 // hotter than that. `lures` are the comb's grooves and the posts' coats together, and they fade
 // back to `coats`.
@@ -57,7 +72,7 @@ pub fn Plate.warm(edit self, center: Vec2, radius: F32) {
   for cell in cells_within(center, radius) {
     nearness = smoothstep(radius, radius * 0.2, (center_of(cell) - center).length())
     hottest = Heat((nearness * max_heat).to_int_clamped(0, max_heat))
-    if @warmth[cell] < hottest { @warmth[cell] += (hottest - @warmth[cell]) / 6 }
+    if @warmth[cell] < hottest { @warmth[cell] += (hottest - @warmth[cell]) / warming_lag }
   }
 }
 
@@ -73,7 +88,8 @@ pub fn Plate.comb(edit self, cells: [Cell], center: Vec2, heading: Vec2, radius:
 // How hard the comb presses at this offset from its center, from 0 to 1.
 pub inline fn comb_pressure(offset: Vec2, heading: Vec2, radius: F32) -> F32 {
   (along, across) = (offset.dot(heading), offset.cross(heading))
-  smoothstep(4, 1.5, along.abs()) * smoothstep(radius, radius - 4, across.abs())
+  smoothstep(comb_reach, comb_firm_reach, along.abs())
+    * smoothstep(radius, radius - comb_taper, across.abs())
 }
 
 // The comb is thin, so it misses most of the cells inside its rim.
@@ -98,6 +114,6 @@ pub fn Plate.fade(edit self) {
 // A post's coat attracts gold, which is how it guides the stripes.
 pub fn Plate.set_coat(edit self, post: Cell, is_coated: Bool) {
   for cell in cells_within(center_of(post), coat_radius) {
-    @coats[cell] = if is_coated { 90 } else { 0 }
+    @coats[cell] = if is_coated { coat_lure } else { 0 }
   }
 }

@@ -10,6 +10,15 @@ import ./world { World }
 // of single swaps.
 pub const calm_freshness: F32 = 0.3
 
+// The grain changes slowly, so its texture has just one texel to a cell, to the nearest whole one.
+const grains_width = lattice.size.x.round().to_int_clamped()
+const grains_height = lattice.size.y.round().to_int_clamped()
+
+// The levels give each stripe its edge, so their texture is finer. Its size is rounded down.
+const texels_per_cell = 3
+const levels_width = (lattice.size.x * texels_per_cell).to_int_clamped()
+const levels_height = (lattice.size.y * texels_per_cell).to_int_clamped()
+
 const grain_samples = 40
 const grain_radius: F32 = 8
 
@@ -34,7 +43,7 @@ pub fn Relief.new(edit frame: Frame, world: World, freshness: F32) -> Relief {
   }
 
   warmth = gpu.Buffer.of(world.plate.warmth)
-  grains = frame.render_to_texture(305, 184, transparent, (edit pass) => {
+  grains = frame.render_to_texture(grains_width, grains_height, transparent, (edit pass) => {
     pass.fill_with_alpha(:replace, pixel => {
       heat = F32(warmth.items()[lattice.cell_at(pixel.uv * lattice.size)]) / max_heat
       grain_and_steepness(levels, pixel.uv).rgb().with_alpha(heat)
@@ -61,7 +70,7 @@ fn draw_levels(
   shown: gpu.Buffer<Drops>,
   freshness: F32,
 ) -> Texture {
-  frame.render_to_persistent_texture(0, 915, 550, (edit pass, last_frame) => {
+  frame.render_to_persistent_texture(0, levels_width, levels_height, (edit pass, last_frame) => {
     pass.fill_with_alpha(:replace, pixel => {
       last = if freshness < 1 { last_frame.sample(pixel.uv) } else { transparent }
       last.mix(level_and_slope(gold, shown, pixel.uv * lattice.size), max(freshness, 1 - last.a))

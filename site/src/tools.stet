@@ -17,11 +17,14 @@ pub const most_gold = 61
 // The share of paint that's gold.
 pub type Percent = Int where least_gold <= it <= most_gold
 
+// The slider opens at a share that makes dots, so that the first stroke of Paint shows.
+pub const opening_paint: Percent = 41
+
 // One touch of a tool. `heading` is the way that it's moving, and is 1 long.
 pub data Dab {
   tool: Tool,
   at: Vec2,
   heading: Vec2 = vec2(1, 0),
-  paint: Percent = 41,
+  paint: Percent = opening_paint,
   is_on_paused_film: Bool = false,
 }
