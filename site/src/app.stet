@@ -14,7 +14,8 @@ import ./dock { Dock }
 import ./film { Film, Setting }
 import ./film_file
 import ./hand { Hand }
-import ./keeper { Kept }
+import ./keeper
+import ./kept { Kept }
 import ./lens { Lens }
 import ./oils { Oils }
 import ./relief { calm_freshness }

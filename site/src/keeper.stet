@@ -1,12 +1,12 @@
-// Keeps the film in the browser. It's one file: a byte for whether it was paused, and a saved film.
+// Keeps the film in the browser, as one file.
 //
 // The file's name is a *stamp*. New work gets a new stamp, and playing on keeps the same one. So a
 // page can tell whether what's kept has work that it never had.
 import browser
 import codec
-import worker
 import ./film { Film }
-import ./film_file
+import ./kept { Kept, unpack }
+import ./packer { new_packer }
 
 const key = "film"
 
@@ -18,16 +18,11 @@ const period = 5s
 // This leaves time to keep the next change within a second, and keeps a slider's drag smooth.
 const rest = 400ms
 
-// This leaves time to pack the film here instead, and still keep it within 2 seconds.
-const longest_packing = 1s
-
 const longest_holdup = 5s
 
 // The stamp of a film that has only played. A film that was kept before there were stamps has it
 // too.
 const no_work = "film"
-
-pub data Kept { film: Film, is_paused: Bool }
 
 pub var has_failed = false
 
@@ -38,6 +33,7 @@ type Mode = off | fetching | sparing | on | outdated
 
 var mode = Mode.off
 pub live is_outdated = @mode == :outdated
+live packing = new_packer(@mode == :on)
 
 // The stamps of all the work that this page has had, with the latest last.
 var stamps: List<Text> = [no_work]
@@ -46,7 +42,6 @@ var has_unstamped_work = false
 var has_been_shown = false
 var is_wanted = false
 var kept_at = Clock.monotonic()
-var has_worker = false
 
 // Whether a try at keeping has begun since the last one that succeeded.
 var is_unfinished = false
@@ -96,33 +91,9 @@ pub action keep(film: Film, is_paused: Bool, is_in_stroke: Bool) {
   if @has_unstamped_work or is_in_stroke { @stamps.push(codec.hex(Random.bytes(16))) }
   (@is_wanted, @has_unstamped_work) = (false, false)
   (@is_unfinished, @kept_at) = (true, Clock.monotonic())
-
-  // Packing takes as long as several steps, so it's only done here if there's no worker to be had.
-  contents = await pack_in_worker(film, is_paused) else pack(film, is_paused)
+  contents = await @packing.pack(film, is_paused)
   await write(contents)
   await sleep(rest)
-}
-
-fn pack_in_worker(film: Film, is_paused: Bool) -> List<u8>? {
-  if not @has_worker { return none }
-  contents = await race(
-    () => await worker.run(() => pack(film, is_paused)),
-    () => {
-      await sleep(longest_packing)
-      none
-    },
-  )
-
-  @has_worker = contents is not none
-  contents
-}
-
-// The worker's script may be slow to arrive, or never do, so only this waits for it.
-task find_worker {
-  run while @mode == :on and not @has_worker
-
-  while await worker.run(() => true) is none { await sleep(period) }
-  @has_worker = true
 }
 
 // The lock stops another page from keeping its work between this one's look and its write.
@@ -167,24 +138,4 @@ task try_again {
 
   await sleep(period)
   @is_wanted = true
-}
-
-fn pack(film: Film, is_paused: Bool) -> List<u8> {
-  var contents: List<u8> = [if is_paused { 1 } else { 0 }]
-  contents.extend(film_file.write(film))
-  contents
-}
-
-fn unpack(contents: [u8]) -> Kept? {
-  flag = try contents.first()
-  if flag > 1 { return none }
-  Kept { film: try film_file.read(contents[1..]), is_paused: flag == 1 }
-}
-
-pub proof fn comes_back(film: Film, is_paused: Bool) {
-  claim if film_file.can_play_on(film) {
-    identical(unpack(pack(film, is_paused)), some(Kept { film, is_paused }))
-  }
-
-  film_file.reads_back(film)
 }
