@@ -16,6 +16,7 @@ import ./film_file
 import ./hand { Hand }
 import ./keeper
 import ./kept { Kept }
+import ./kept_file
 import ./lens { Lens }
 import ./oils { Oils }
 import ./relief { calm_freshness }
@@ -47,7 +48,8 @@ claim never uses bytes.try_decode except [film_file.read]
 claim never uses film_file.read except [open, keeper.fetch]
 
 // There's one way to replace the kept film, and it first looks for work that this page never had.
-claim never uses Storage.set_file except [keeper.write]
+claim never uses Storage.set_file except [kept_file.write]
+claim never uses kept_file.write except [keeper.keep]
 
 // An address with a seed, whatever that is, never has the kept film. Nothing is kept without it.
 claim before keeper.fetch() { router.query("seed") returned none }

@@ -1,17 +1,9 @@
-// Keeps the film in the browser, as one file.
-//
-// The file's name is a *stamp*. New work gets a new stamp, and playing on keeps the same one. So a
-// page can tell whether what's kept has work that it never had.
-import browser
-import codec
+// Decides when the film is kept in the browser, and when to warn that it isn't. kept.stet has its
+// bytes, packer.stet makes them without holding up the page, and kept_file.stet stores them.
 import ./film { Film }
 import ./kept { Kept, unpack }
+import ./kept_file
 import ./packer { new_packer }
-
-const key = "film"
-
-// The stamp is kept here as well, for when the browser can't hand over the file.
-const spare_stamp_key = "stamp"
 
 const period = 5s
 
@@ -19,10 +11,6 @@ const period = 5s
 const rest = 400ms
 
 const longest_holdup = 5s
-
-// The stamp of a film that has only played. A film that was kept before there were stamps has it
-// too.
-const no_work = "film"
 
 pub var has_failed = false
 
@@ -35,10 +23,7 @@ var mode = Mode.off
 pub live is_outdated = @mode == :outdated
 live packing = new_packer(@mode == :on)
 
-// The stamps of all the work that this page has had, with the latest last.
-var stamps: List<Text> = [no_work]
 var has_unstamped_work = false
-
 var has_been_shown = false
 var is_wanted = false
 var kept_at = Clock.monotonic()
@@ -52,25 +37,10 @@ pub live is_due = @is_wanted and @mode == :on and @has_been_shown and not keep.r
 
 pub fn fetch() -> Kept? {
   @mode = :fetching
-  stored = await Storage.get_file(key)
-  @stamps.push(stamp_of(stored))
-  contents = match stored {
-    :found(file) => await Files.read_bytes(file)
-    :missing => some(List<u8>())
-    :failed(_) => none
-  }
-
+  contents = await kept_file.read()
   @has_failed = contents is none
   @mode = if @has_failed { :sparing } else { :on }
   unpack(try contents)
-}
-
-fn stamp_of(stored: Storage.get_file) -> Text {
-  match stored {
-    :found(file) => Files.name(file)
-    :missing => no_work
-    :failed(_) => Storage.get(:local, spare_stamp_key) else no_work
-  }
 }
 
 pub fn note_work() {
@@ -88,39 +58,15 @@ pub fn note_frame(is_paused: Bool) {
 pub action keep(film: Film, is_paused: Bool, is_in_stroke: Bool) {
   queue if running
 
-  if @has_unstamped_work or is_in_stroke { @stamps.push(codec.hex(Random.bytes(16))) }
+  if @has_unstamped_work or is_in_stroke { kept_file.stamp_new_work() }
   (@is_wanted, @has_unstamped_work) = (false, false)
   (@is_unfinished, @kept_at) = (true, Clock.monotonic())
   contents = await @packing.pack(film, is_paused)
-  await write(contents)
+  outcome = await kept_file.write(contents)
+  @has_failed = outcome == :failed
+  if outcome == :written { (@is_unfinished, @times_kept) = (false, @times_kept + 1) }
+  if outcome == :outdated { @mode = :outdated }
   await sleep(rest)
-}
-
-// The lock stops another page from keeping its work between this one's look and its write.
-fn write(contents: [u8]) {
-  _ = await navigator.locks.request(key, _ => await look_and_write(contents)) catch _ {
-    @has_failed = true
-  }
-}
-
-fn look_and_write(contents: [u8]) {
-  claim before Storage.set_file(_, _) { last has_had_kept_work() returned true }
-
-  if not await has_had_kept_work() {
-    (@mode, @has_failed) = (:outdated, false)
-    return
-  }
-
-  stamp = @stamps[@stamps.size - 1]
-  _ = Storage.set(:local, spare_stamp_key, stamp)
-  file = Files.from_bytes(stamp, "application/octet-stream", contents)
-  @has_failed = not await Storage.set_file(key, file)
-  if not @has_failed { (@is_unfinished, @times_kept) = (false, @times_kept + 1) }
-}
-
-fn has_had_kept_work() -> Bool {
-  stamp = stamp_of(await Storage.get_file(key))
-  @stamps.has(stamp)
 }
 
 // This doesn't ask what keeping is waiting for, so it covers any cause.

@@ -1,6 +1,7 @@
 import random
 import test_tabs { BrowserTab, becomes_true, role, wait }
 import ./kept { pack }
+import ./kept_file { key }
 import ./page_helpers {
   Shape, canvas, card, counts_forks, lay_fence, notices, open_file, open_page, pick, post_count,
   posts_among, saved_file, saved_film, stroke,
