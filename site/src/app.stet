@@ -45,14 +45,15 @@ claim never uses Studio.bring_in except [open, start_afresh]
 // A film that's brought in is a fresh one, or else comes whole from a saved or a kept one.
 claim never uses World.new except [first_film, start_afresh]
 claim never uses bytes.try_decode except [film_file.read]
-claim never uses film_file.read except [open, keeper.fetch]
+claim never uses film_file.read except [open, keeper.start]
 
 // There's one way to replace the kept film, and it first looks for work that this page never had.
 claim never uses Storage.set_file except [kept_file.write]
 claim never uses kept_file.write except [keeper.keep]
 
-// An address with a seed, whatever that is, never has the kept film. Nothing is kept without it.
-claim before keeper.fetch() { router.query("seed") returned none }
+// An address with a seed, whatever that is, neither reads nor replaces the kept film.
+claim before keeper.start() { router.query("seed") returned none }
+claim before keeper.keep(_, _, _) { router.query("seed") returned none }
 
 const step_ms = 1000.0 / 60.0
 
@@ -181,9 +182,9 @@ task find_gpu {
 }
 
 // An address such as /?seed=7 always opens with the same film, and leaves the kept one alone.
-fn first_film() -> Kept {
-  if router.query("seed") is some(text) { return fresh_film(seed_of(text)) }
-  await keeper.fetch() else fresh_film(random_seed())
+fn first_film(seed: Text?) -> Kept {
+  if seed is some(text) { return fresh_film(seed_of(text)) }
+  await keeper.start() else fresh_film(random_seed())
 }
 
 // A whole number is its own seed, and any other text goes by its checksum.
@@ -212,7 +213,8 @@ task work {
   // There's only ever one studio, so nothing that a person has made in it is thrown away.
   claim Studio.new.calls.size <= 1
 
-  Kept { film, is_paused } = await first_film()
+  seed = router.query("seed")
+  Kept { film, is_paused } = await first_film(seed)
   var studio = Studio(film, is_paused)
   @is_loading = false
   show(studio, 1)
@@ -220,7 +222,7 @@ task work {
     @status = Status.of(studio)
     await until not @requests.is_empty() or keeper.is_due
     for request in replace(edit @requests, []) { carry_out(edit studio, request) }
-    if keeper.is_due {
+    if seed is none and keeper.is_due {
       keeper.keep(studio.film, studio.is_paused, studio.is_in_stroke)
     }
   }
@@ -391,7 +393,7 @@ view Page() {
     />
     <div class="notices" role="alert">
       if @was_file_refused { <p class="panel">"That isn't a saved film."</p> }
-      if keeper.has_failed {
+      if keeper.is_in_trouble {
         <p class="panel">"This browser can't keep the film. Use Save."</p>
       }
       if keeper.is_outdated {

@@ -5,6 +5,7 @@ import ./kept { Kept, unpack }
 import ./kept_file
 import ./packer { new_packer }
 
+// This is how often a playing film is kept, and how often a page that's in trouble tries again.
 const period = 5s
 
 // This leaves time to keep the next change within a second, and keeps a slider's drag smooth.
@@ -12,76 +13,91 @@ const rest = 400ms
 
 const longest_holdup = 5s
 
-pub var has_failed = false
+// Keeping is `off` until it's started, and then it first looks at what's there. If the browser
+// couldn't read that, it may be a good film all the same, so it's `sparing` that until the person
+// does some work. Once it finds work that this page never had, it's `outdated` for good.
+type Mode = off | looking | sparing | on | outdated
 
-// Nothing is kept until `fetch` has looked at what's there. If the browser couldn't read that, it
-// may be a good film all the same, so it's `sparing` that until the person does something. Once it
-// finds work that this page never had, it's `outdated` for good.
-type Mode = off | fetching | sparing | on | outdated
+// A `routine` try only keeps what playing has changed, or what an earlier try failed to.
+type Reason = routine | new_work
 
 var mode = Mode.off
-pub live is_outdated = @mode == :outdated
-live packing = new_packer(@mode == :on)
-
-var has_unstamped_work = false
 var has_been_shown = false
-var is_wanted = false
-var kept_at = Clock.monotonic()
 
-// Whether a try at keeping has begun since the last one that succeeded.
-var is_unfinished = false
-var times_kept = 0
+// Why the film is waiting for a try at keeping it, if it is.
+var next_try: Reason? = none
+var last_try_at = Clock.monotonic()
+
+// This starts out true, and is false from when a try begins until one succeeds.
+var has_last_try_succeeded = true
+
+// Keeping has failed or been held up, and hasn't succeeded since.
+pub var is_in_trouble = false
+
+pub live is_outdated = @mode == :outdated
 
 // A film that has never been seen mustn't replace the kept one.
-pub live is_due = @is_wanted and @mode == :on and @has_been_shown and not keep.running
+pub live is_due = @next_try is not none and @mode == :on and @has_been_shown and not keep.running
 
-pub fn fetch() -> Kept? {
-  @mode = :fetching
+live packing = new_packer(@mode == :on)
+
+// Switches keeping on, and returns what was kept before.
+pub fn start() -> Kept? {
+  @mode = :looking
   contents = await kept_file.read()
-  @has_failed = contents is none
-  @mode = if @has_failed { :sparing } else { :on }
+  @is_in_trouble = contents is none
+  @mode = if contents is none { :sparing } else { :on }
   unpack(try contents)
 }
 
 pub fn note_work() {
-  (@is_wanted, @has_unstamped_work) = (true, true)
+  @next_try = :new_work
   if @mode == :sparing { @mode = :on }
 }
 
 // This goes by frames, since a hidden tab has none, and has nothing new to keep.
 pub fn note_frame(is_paused: Bool) {
   @has_been_shown = true
-  if not is_paused and Clock.monotonic() - @kept_at >= period { @is_wanted = true }
+  if not is_paused and Clock.monotonic() - @last_try_at >= period { ask_for_try() }
 }
 
-// A stroke that isn't over is work too.
+fn ask_for_try() {
+  if @next_try is none { @next_try = :routine }
+}
+
+// Makes one try. A stroke that isn't over is work too.
 pub action keep(film: Film, is_paused: Bool, is_in_stroke: Bool) {
   queue if running
 
-  if @has_unstamped_work or is_in_stroke { kept_file.stamp_new_work() }
-  (@is_wanted, @has_unstamped_work) = (false, false)
-  (@is_unfinished, @kept_at) = (true, Clock.monotonic())
+  if @next_try == :new_work or is_in_stroke { kept_file.stamp_new_work() }
+  (@next_try, @last_try_at, @has_last_try_succeeded) = (none, Clock.monotonic(), false)
   contents = await @packing.pack(film, is_paused)
-  outcome = await kept_file.write(contents)
-  @has_failed = outcome == :failed
-  if outcome == :written { (@is_unfinished, @times_kept) = (false, @times_kept + 1) }
-  if outcome == :outdated { @mode = :outdated }
+  match await kept_file.write(contents) {
+    :written => {
+      (@has_last_try_succeeded, @is_in_trouble) = (true, false)
+      watch_for_holdup.restart()
+    }
+    :failed => @is_in_trouble = true
+    :outdated => (@mode, @is_in_trouble) = (:outdated, false)
+  }
+
   await sleep(rest)
 }
 
+live is_behind = @next_try is not none or not @has_last_try_succeeded
+
 // This doesn't ask what keeping is waiting for, so it covers any cause.
-task warn_of_holdup {
-  run while @mode == :fetching or (@mode == :on and (@is_wanted or @is_unfinished))
-  restart on @times_kept
+task watch_for_holdup {
+  run while @mode == :looking or (@mode == :on and @is_behind)
 
   await sleep(longest_holdup)
-  @has_failed = true
+  @is_in_trouble = true
 }
 
 task try_again {
-  run while @has_failed
-  restart on @kept_at
+  run while @is_in_trouble
+  restart on @last_try_at
 
   await sleep(period)
-  @is_wanted = true
+  ask_for_try()
 }
