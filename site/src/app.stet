@@ -2,16 +2,13 @@
 import browser
 import bytes
 import crc
-import gpu
-import graphics
 import router
 import shading { Vec2, vec2 }
 import widgets/shortcuts
 import ./card { Card }
-import ./card_counts { CardCounts }
 import ./cost { is_melting }
 import ./dock { Dock }
-import ./film { Film, Setting }
+import ./film { Film }
 import ./film_file
 import ./hand { Hand }
 import ./keeper
@@ -20,11 +17,12 @@ import ./kept_file
 import ./lens { Lens }
 import ./oils { Oils }
 import ./relief { calm_freshness }
+import ./requests { Request }
 import ./scene
+import ./screen
 import ./status { Status }
 import ./studio { Studio, out_of_sight }
 import ./toolbar { Command, Toolbar }
-import ./tools { Tool }
 import ./world { World }
 
 // Once the world is made, oil is only swapped in a step, at the heat that the slider is set to.
@@ -65,25 +63,8 @@ const slack_ms = step_ms / 4.0
 // time in hand stops short of a second step, by the same slack.
 const most_unspent_ms = 2.0 * step_ms - slack_ms
 
-var screen: HTMLCanvasElement? = none
-var has_gpu: Bool? = none
-var is_loading = true
-live is_shown = @has_gpu == true and not @is_loading
-var counts: CardCounts? = none
 var status = Status {}
 var was_file_refused = false
-
-// What the studio has yet to do, in order. The studio itself isn't in a var, since the checks that
-// a var's lists need would make each step a quarter slower.
-var requests: List<Request> = []
-
-type Request =
-  | tick
-  | move(tool: Tool, to: Vec2, is_pressed: Bool)
-  | let_go
-  | set_heat(Setting)
-  | command(Command)
-  | open(contents: List<u8>)
 
 type Presser = pointer(id: Int) | keyboard
 
@@ -150,7 +131,7 @@ fn move_tool(user: Presser, to: Vec2, size: Vec2, is_down: Bool) {
   // When the window changes, the film jumps under the tool, and that isn't a stroke. It's still
   // the same press.
   if size != @window_size { move_hand(out_of_sight, false) }
-  if not is_down { @requests.push(:let_go) }
+  if not is_down { requests.add(:let_go) }
   (@aim, @window_size) = (to, size)
   @presser = if is_down { user } else { none }
   at = Lens(size.x / size.y).on_film(to / size)
@@ -159,26 +140,13 @@ fn move_tool(user: Presser, to: Vec2, size: Vec2, is_down: Bool) {
 
 fn lift_hand() {
   @presser = none
-  @requests.push(:let_go)
+  requests.add(:let_go)
   move_hand(out_of_sight, false)
 }
 
 // While the film can't be seen, a move only lifts the tool off it.
 fn move_hand(to: Vec2, is_pressed: Bool) {
-  @requests.push(:move(dock.tool, to, is_pressed and @is_shown))
-}
-
-// A browser may take its GPU away, as after a long sleep, and then have none for a while.
-task find_gpu {
-  loop {
-    @has_gpu = await gpu.start()
-    if @has_gpu == true {
-      await gpu.lost()
-      @has_gpu = none
-    }
-
-    await sleep(2s)
-  }
+  requests.add(:move_hand(dock.tool, to, is_pressed and screen.is_shown))
 }
 
 // An address such as /?seed=7 always opens with the same film, and leaves the kept one alone.
@@ -196,16 +164,16 @@ fn fresh_film(seed: u32) -> Kept { Kept { film: Film { world: World(seed) }, is_
 
 fn random_seed() -> u32 { u32(Random.below(1_000_000_000)) }
 
-task keep_time {
+task request_ticks {
   var last_frame = await Window.next_frame(), unspent = slack_ms
   loop {
     now = await Window.next_frame()
     unspent = min(unspent + now - last_frame, most_unspent_ms)
     last_frame = now
-    if not @is_shown or unspent < step_ms { continue }
+    if not screen.is_shown or unspent < step_ms { continue }
 
     unspent -= step_ms
-    @requests.push(:tick)
+    requests.add(:tick)
   }
 }
 
@@ -216,12 +184,11 @@ task work {
   seed = router.query("seed")
   Kept { film, is_paused } = await first_film(seed)
   var studio = Studio(film, is_paused)
-  @is_loading = false
-  show(studio, 1)
+  screen.show(studio, 1)
   loop {
     @status = Status.of(studio)
-    await until not @requests.is_empty() or keeper.is_due
-    for request in replace(edit @requests, []) { carry_out(edit studio, request) }
+    await until requests.are_waiting or keeper.is_due
+    for request in requests.take_all() { carry_out(edit studio, request) }
     if seed is none and keeper.is_due {
       keeper.keep(studio.film, studio.is_paused, studio.is_in_stroke)
     }
@@ -237,9 +204,9 @@ fn carry_out(edit studio: Studio, request: Request) {
       keeper.note_frame(studio.is_paused)
 
       // A paused film is drawn just as it is, or it would go on blending for a few frames.
-      show(studio, if studio.is_paused { 1 } else { calm_freshness })
+      screen.show(studio, if studio.is_paused { 1 } else { calm_freshness })
     }
-    :move(tool, to, is_pressed) => {
+    :move_hand(tool, to, is_pressed) => {
       studio.choose(tool, dock.paint)
       studio.move_hand(to, is_pressed)
     }
@@ -282,12 +249,12 @@ fn save(film: Film) {
 
 // Draws the last frame again, without the tool, on a canvas that the next frame won't draw over.
 fn take_picture(studio: Studio) {
-  canvas = @screen else return
+  canvas = screen.canvas else return
   sheet = document.create_element("canvas")
   sheet.width = canvas.width
   sheet.height = canvas.height
   freshness: F32 = if studio.is_paused { 1 } else { 0 }
-  scene.draw(sheet, lens_of(canvas), studio.film.world, none, dock.shows_marks, freshness)
+  scene.draw(sheet, screen.lens_of(canvas), studio.film.world, none, dock.shows_marks, freshness)
   download_picture(sheet)
 }
 
@@ -310,7 +277,7 @@ action read_chosen(file: File) {
     none
   }
 
-  if contents is some(found) { @requests.push(:open(found)) } else { @was_file_refused = true }
+  if contents is some(found) { requests.add(:open(found)) } else { @was_file_refused = true }
 }
 
 fn open(edit studio: Studio, contents: [u8]) {
@@ -333,24 +300,11 @@ fn show_change(studio: Studio) {
   // If the film was replaced under a tool, whatever was holding that has to press again.
   if not studio.is_in_stroke { @presser = none }
   note_change()
-  show(studio, 1)
-}
-
-fn show(studio: Studio, freshness: F32) {
-  canvas = @screen else return
-  graphics.resize_to_display(canvas)
-  lens = lens_of(canvas)
-  @counts = CardCounts.of(studio.film.world, lens)
-  if @has_gpu != true { return }
-  scene.draw(canvas, lens, studio.film.world, studio.hand.dab, dock.shows_marks, freshness)
-}
-
-fn lens_of(canvas: HTMLCanvasElement) -> Lens {
-  Lens(F32(canvas.width) / F32(max(canvas.height, 1)))
+  screen.show(studio, 1)
 }
 
 fn ask_for(command: Command) {
-  if toolbar.is_enabled(command, @status, @is_shown) { @requests.push(:command(command)) }
+  if toolbar.is_enabled(command, @status, screen.is_shown) { requests.add(:command(command)) }
 }
 
 view Page() {
@@ -367,7 +321,7 @@ view Page() {
       tabindex="0"
       aria-label="A film of gold and ink oils, settling into stripes and dots."
       aria-describedby="keys"
-      on.mount={@screen = element}
+      on.mount={screen.attach(element)}
       on.contextmenu={refuse_long_press(event)}
       on.pointerdown={
         lift_hand()
@@ -383,10 +337,10 @@ view Page() {
       on.keyup={if event.key == " " and @presser == :keyboard { steer(Vec2.zero(), false) }}
       on.blur={if @presser == :keyboard { lift_hand() }}
     ></canvas>
-    <Card counts={@counts} is_set_to_melt={is_melting(@status.heat)}/>
-    <Dock heat={@status.heat} on.heat={@requests.push(:set_heat(value))}/>
+    <Card counts={screen.counts} is_set_to_melt={is_melting(@status.heat)}/>
+    <Dock heat={@status.heat} on.heat={requests.add(:set_heat(value))}/>
     <Toolbar
-      is_shown={@is_shown}
+      is_shown={screen.is_shown}
       status={@status}
       on.command={ask_for(value)}
       on.open={read_chosen(value)}
@@ -400,7 +354,7 @@ view Page() {
         <p class="panel">"Newer work is kept. Reload to see it, or Save this film."</p>
       }
     </div>
-    if @has_gpu == false {
+    if screen.has_gpu == false {
       <p class="no-gpu">"This page needs a browser with WebGPU."</p>
     }
   </main>
