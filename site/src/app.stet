@@ -3,7 +3,6 @@ import browser
 import bytes
 import crc
 import router
-import shading { Vec2, vec2 }
 import widgets/shortcuts
 import ./card { Card }
 import ./cost { is_melting }
@@ -11,17 +10,17 @@ import ./dock { Dock }
 import ./film { Film }
 import ./film_file
 import ./hand { Hand }
+import ./input { FilmCanvas }
 import ./keeper
 import ./kept { Kept }
 import ./kept_file
-import ./lens { Lens }
 import ./oils { Oils }
 import ./relief { calm_freshness }
 import ./requests { Request }
 import ./scene
 import ./screen
 import ./status { Status }
-import ./studio { Studio, out_of_sight }
+import ./studio { Studio }
 import ./toolbar { Command, Toolbar }
 import ./world { World }
 
@@ -65,89 +64,6 @@ const most_unspent_ms = 2.0 * step_ms - slack_ms
 
 var status = Status {}
 var was_file_refused = false
-
-type Presser = pointer(id: Int) | keyboard
-
-// What's pressing the tool on the film, if anything is.
-var presser: Presser? = none
-
-// Where the tool last moved to, and the window's size at that time. Both are in pixels.
-var aim: Vec2? = none
-var window_size = vec2(1, 1)
-
-// There's only one tool, so while one finger or key presses it, the others are ignored.
-fn has_tool(user: Presser) -> Bool { @presser is none or @presser == user }
-
-fn follow(event: PointerEvent, is_down: Bool) {
-  size = vec2(F32(max(event.width, 1.0)), F32(max(event.height, 1.0)))
-  move_tool(:pointer(event.id), vec2(F32(event.x), F32(event.y)), size, is_down)
-}
-
-// Whether the main button is down. The page may never have heard it let go.
-fn is_held(event: PointerEvent) -> Bool {
-  browser.event_of(event.handle)?.as<browser.MouseEvent>() is some(mouse) and mouse.buttons % 2 == 1
-}
-
-// A finger or a pen that rests on the film is using its tool, and isn't asking for the menu.
-fn refuse_long_press(event: PointerEvent) {
-  if not event.touch and not event.pen { return }
-  event.prevent_default()
-  event.stop_propagation()
-}
-
-fn press_key(event: KeyEvent) {
-  if event.alt or event.ctrl or event.meta { return }
-  if event.key == " " {
-    if not event.repeat {
-      lift_hand()
-      steer(Vec2.zero(), true)
-    }
-  } else {
-    way = way_of(event.key) else return
-    if has_tool(:keyboard) { steer(way, @presser is not none) }
-  }
-
-  event.prevent_default()
-}
-
-// How many pixels an arrow key moves the tool.
-table way_of(key: Str) -> Vec2? {
-  "ArrowLeft"  => vec2(-8, 0)
-  "ArrowRight" => vec2(8, 0)
-  "ArrowUp"    => vec2(0, -8)
-  "ArrowDown"  => vec2(0, 8)
-  else         => none
-}
-
-// The keys go on from wherever the tool was, or else from the middle, and keep it in the window.
-fn steer(way: Vec2, is_down: Bool) {
-  (width, height) = Window.size()
-  size = vec2(F32(max(width, 1)), F32(max(height, 1)))
-  to = (@aim else size / 2) + way
-  move_tool(:keyboard, vec2(to.x.clamp(0, size.x), to.y.clamp(0, size.y)), size, is_down)
-}
-
-fn move_tool(user: Presser, to: Vec2, size: Vec2, is_down: Bool) {
-  // When the window changes, the film jumps under the tool, and that isn't a stroke. It's still
-  // the same press.
-  if size != @window_size { move_hand(out_of_sight, false) }
-  if not is_down { requests.add(:let_go) }
-  (@aim, @window_size) = (to, size)
-  @presser = if is_down { user } else { none }
-  at = Lens(size.x / size.y).on_film(to / size)
-  move_hand(at, is_down)
-}
-
-fn lift_hand() {
-  @presser = none
-  requests.add(:let_go)
-  move_hand(out_of_sight, false)
-}
-
-// While the film can't be seen, a move only lifts the tool off it.
-fn move_hand(to: Vec2, is_pressed: Bool) {
-  requests.add(:move_hand(dock.tool, to, is_pressed and screen.is_shown))
-}
 
 // An address such as /?seed=7 always opens with the same film, and leaves the kept one alone.
 fn first_film(seed: Text?) -> Kept {
@@ -298,7 +214,7 @@ fn note_change() {
 
 fn show_change(studio: Studio) {
   // If the film was replaced under a tool, whatever was holding that has to press again.
-  if not studio.is_in_stroke { @presser = none }
+  if not studio.is_in_stroke { input.forget_holder() }
   note_change()
   screen.show(studio, 1)
 }
@@ -313,30 +229,10 @@ view Page() {
   // The browser's menu may swallow a release, so the tool is let go as it opens.
   <main
     class="dark"
-    on.contextmenu={lift_hand()}
+    on.contextmenu={input.let_go()}
     on.keydown={if @listener.press(event, toolbar.keys) is some(command) { ask_for(command) }}
   >
-    <canvas
-      role="application"
-      tabindex="0"
-      aria-label="A film of gold and ink oils, settling into stripes and dots."
-      aria-describedby="keys"
-      on.mount={screen.attach(element)}
-      on.contextmenu={refuse_long_press(event)}
-      on.pointerdown={
-        lift_hand()
-        follow(event, event.button == 0)
-      }
-      on.pointermove={
-        if has_tool(:pointer(event.id)) { follow(event, @presser is not none and is_held(event)) }
-      }
-      on.pointerup={if has_tool(:pointer(event.id)) { follow(event, false) }}
-      on.pointercancel={if has_tool(:pointer(event.id)) { lift_hand() }}
-      on.pointerleave={if has_tool(:pointer(event.id)) { lift_hand() }}
-      on.keydown={press_key(event)}
-      on.keyup={if event.key == " " and @presser == :keyboard { steer(Vec2.zero(), false) }}
-      on.blur={if @presser == :keyboard { lift_hand() }}
-    ></canvas>
+    <FilmCanvas/>
     <Card counts={screen.counts} is_set_to_melt={is_melting(@status.heat)}/>
     <Dock heat={@status.heat} on.heat={requests.add(:set_heat(value))}/>
     <Toolbar

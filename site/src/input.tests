@@ -1,8 +1,6 @@
 // Who holds the tool and where it goes, by mouse, finger or keys.
-import shading { Vec2, vec2 }
 import test_tabs { BrowserTab, TestColor, css, wait }
 import ./lattice { center_of }
-import ./lens { Lens }
 import ./page_helpers {
   canvas, open_page, open_unmarked, post_count, posts_among, posts_in_row, saved_film, stand_back,
   stroke,
@@ -208,12 +206,12 @@ test "a pointer lays no fence after the browser's menu has opened" {
   expect posts_among(tab, [(300, 150), (500, 150)]).size == 2
 }
 
-type Holder = mouse | finger | space
+type Device = mouse | finger | space
 
 // Holds the tool down, 265 pixels from the left.
-fn hold(tab: BrowserTab, holder: Holder, y: F64) {
+fn hold(tab: BrowserTab, device: Device, y: F64) {
   tab.point_at(canvas, 265.0, y)
-  match holder {
+  match device {
     :mouse => tab.pointer_down()
     :finger => tab.finger_down(canvas, 265.0, y)
     :space => {
@@ -224,8 +222,8 @@ fn hold(tab: BrowserTab, holder: Holder, y: F64) {
 }
 
 // Moves it 40 pixels to the right, which takes it to `x`.
-fn slide(tab: BrowserTab, holder: Holder, x: F64, y: F64) {
-  match holder {
+fn slide(tab: BrowserTab, device: Device, x: F64, y: F64) {
+  match device {
     :mouse => tab.point_at(canvas, x, y)
     :finger => tab.finger_move(canvas, x, y)
     :space => for _ in 0..5 {
@@ -235,8 +233,8 @@ fn slide(tab: BrowserTab, holder: Holder, x: F64, y: F64) {
   }
 }
 
-fn let_go(tab: BrowserTab, holder: Holder) {
-  match holder {
+fn release(tab: BrowserTab, device: Device) {
+  match device {
     :mouse => tab.pointer_up()
     :finger => tab.finger_up()
     :space => tab.key_up("space")
@@ -244,7 +242,7 @@ fn let_go(tab: BrowserTab, holder: Holder) {
 }
 
 // Makes a stroke with each tool, on a row of its own, and returns the colors along those rows.
-fn colors_after_strokes(holder: Holder, ends_by_menu: Bool) -> List<TestColor> {
+fn colors_after_strokes(device: Device, ends_by_menu: Bool) -> List<TestColor> {
   tab = open_unmarked("Post")
 
   // Every wait is now a whole number of frames, so each tab takes its steps at the same times.
@@ -255,18 +253,18 @@ fn colors_after_strokes(holder: Holder, ends_by_menu: Bool) -> List<TestColor> {
   stroke(tab, [(265.0, 250.0), (345.0, 250.0)])
   for k, tool in Tool.all {
     tab.click(tool.label)
-    hold(tab, holder, rows[k])
+    hold(tab, device, rows[k])
     wait(50ms)
-    slide(tab, holder, 305.0, rows[k])
+    slide(tab, device, 305.0, rows[k])
     if ends_by_menu {
       open_menu(tab)
-      slide(tab, holder, 345.0, rows[k])
+      slide(tab, device, 345.0, rows[k])
     } else {
-      let_go(tab, holder)
+      release(tab, device)
     }
 
     wait(100ms)
-    if ends_by_menu { let_go(tab, holder) }
+    if ends_by_menu { release(tab, device) }
   }
 
   tab.hover(canvas)
@@ -278,8 +276,8 @@ fn colors_after_strokes(holder: Holder, ends_by_menu: Bool) -> List<TestColor> {
 
 test "the browser's menu ends a stroke just as letting go does, whatever holds whichever tool" {
   set_time_limit(300s)
-  holder = each(Holder.all)
-  expect colors_after_strokes(holder, true) == colors_after_strokes(holder, false)
+  device = each(Device.all)
+  expect colors_after_strokes(device, true) == colors_after_strokes(device, false)
 }
 
 test "a menu that opens where a drag has strayed onto the dock lets the tool go too" {
@@ -288,7 +286,7 @@ test "a menu that opens where a drag has strayed onto the dock lets the tool go 
   hold(tab, :mouse, 150.0)
   tab.fire_event(css(".dock"), "contextmenu")
   slide(tab, :mouse, 305.0, 150.0)
-  let_go(tab, :mouse)
+  release(tab, :mouse)
   expect posts_in_row(tab, 273, 305, 150) == [] and posts_among(tab, [(265, 150)]).size == 1
 }
 
