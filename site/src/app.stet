@@ -1,7 +1,6 @@
 // The page: it steps the world 60 times a second, and draws it.
 import browser
 import bytes
-import crc
 import router
 import widgets/shortcuts
 import ./card { Card }
@@ -15,10 +14,12 @@ import ./keeper
 import ./kept { Kept }
 import ./kept_file
 import ./oils { Oils }
+import ./picture { take_picture }
 import ./relief { calm_freshness }
 import ./requests { Request }
-import ./scene
+import ./saving
 import ./screen
+import ./seeds { random_seed, seed_of }
 import ./status { Status }
 import ./studio { Studio }
 import ./toolbar { Command, Toolbar }
@@ -37,12 +38,12 @@ claim never uses Oils.paint except [World.touch]
 claim never uses Hand.move_to except [Studio.move_hand]
 claim never uses Hand.rest except [Studio.move_hand, Studio.rest_hand]
 claim never uses Studio.new except [work]
-claim never uses Studio.bring_in except [open, start_afresh]
+claim never uses Studio.bring_in except [saving.open, start_afresh]
 
 // A film that's brought in is a fresh one, or else comes whole from a saved or a kept one.
 claim never uses World.new except [first_film, start_afresh]
 claim never uses bytes.try_decode except [film_file.read]
-claim never uses film_file.read except [open, keeper.start]
+claim never uses film_file.read except [saving.open, keeper.start]
 
 // There's one way to replace the kept film, and it first looks for work that this page never had.
 claim never uses Storage.set_file except [kept_file.write]
@@ -63,7 +64,6 @@ const slack_ms = step_ms / 4.0
 const most_unspent_ms = 2.0 * step_ms - slack_ms
 
 var status = Status {}
-var was_file_refused = false
 
 // An address such as /?seed=7 always opens with the same film, and leaves the kept one alone.
 fn first_film(seed: Text?) -> Kept {
@@ -71,14 +71,7 @@ fn first_film(seed: Text?) -> Kept {
   await keeper.start() else fresh_film(random_seed())
 }
 
-// A whole number is its own seed, and any other text goes by its checksum.
-fn seed_of(text: Str) -> u32 {
-  if text.to_int() is some(number) { u32.wrap(number) } else { crc.crc32(0, text) }
-}
-
 fn fresh_film(seed: u32) -> Kept { Kept { film: Film { world: World(seed) }, is_paused: false } }
-
-fn random_seed() -> u32 { u32(Random.below(1_000_000_000)) }
 
 task request_ticks {
   var last_frame = await Window.next_frame(), unspent = slack_ms
@@ -134,7 +127,7 @@ fn carry_out(edit studio: Studio, request: Request) {
       studio.set_heat(heat, Clock.monotonic())
       note_change()
     }
-    :open(contents) => open(edit studio, contents)
+    :open(contents) => if saving.open(edit studio, contents) { show_change(studio) }
     :command(command) => obey(edit studio, command)
   }
 }
@@ -147,7 +140,7 @@ fn obey(edit studio: Studio, command: Command) {
     :redo => studio.redo()
     :new_film => start_afresh(edit studio)
     :picture => return take_picture(studio)
-    :save => return save(studio.film)
+    :save => return saving.save(studio.film)
   }
 
   show_change(studio)
@@ -159,56 +152,9 @@ fn start_afresh(edit studio: Studio) {
   studio.step()
 }
 
-fn save(film: Film) {
-  Files.download(Files.from_bytes("oils.film", "application/octet-stream", film_file.write(film)))
-}
-
-// Draws the last frame again, without the tool, on a canvas that the next frame won't draw over.
-fn take_picture(studio: Studio) {
-  canvas = screen.canvas else return
-  sheet = document.create_element("canvas")
-  sheet.width = canvas.width
-  sheet.height = canvas.height
-  freshness: F32 = if studio.is_paused { 1 } else { 0 }
-  scene.draw(sheet, screen.lens_of(canvas), studio.film.world, none, dock.shows_marks, freshness)
-  download_picture(sheet)
-}
-
-action download_picture(sheet: HTMLCanvasElement) {
-  overlap if running
-
-  // The GPU isn't sent what was drawn until this event is over.
-  await sleep(1ms)
-  png = await sheet.blob("image/png") else return
-  Files.download(File([png], "oils.png", type: "image/png"))
-}
-
-action read_chosen(file: File) {
-  queue if running
-
-  @was_file_refused = false
-  contents = if Files.size(file) <= film_file.largest_size {
-    await Files.read_bytes(file)
-  } else {
-    none
-  }
-
-  if contents is some(found) { requests.add(:open(found)) } else { @was_file_refused = true }
-}
-
-fn open(edit studio: Studio, contents: [u8]) {
-  film = film_file.read(contents) else {
-    @was_file_refused = true
-    return
-  }
-
-  studio.bring_in(film, true)
-  show_change(studio)
-}
-
 // The person has ended an action, or has undone, redone, paused or played.
 fn note_change() {
-  @was_file_refused = false
+  saving.dismiss_refusal()
   keeper.note_work()
 }
 
@@ -239,10 +185,10 @@ view Page() {
       is_shown={screen.is_shown}
       status={@status}
       on.command={ask_for(value)}
-      on.open={read_chosen(value)}
+      on.open={saving.read_chosen(value)}
     />
     <div class="notices" role="alert">
-      if @was_file_refused { <p class="panel">"That isn't a saved film."</p> }
+      if saving.was_file_refused { <p class="panel">"That isn't a saved film."</p> }
       if keeper.is_in_trouble {
         <p class="panel">"This browser can't keep the film. Use Save."</p>
       }

@@ -1,6 +1,5 @@
 // Save and Open.
 import test_tabs { wait }
-import ./film { Film }
 import ./film_file
 import ./page_helpers {
   canvas, card, lay_fence, notices, open_file, open_page, open_paused, picture_from, saved_file,
