@@ -28,8 +28,8 @@ var has_been_shown = false
 var next_try: Reason? = none
 var last_try_at = Clock.monotonic()
 
-// This starts out true, and is false from when a try begins until one succeeds.
-var has_last_try_succeeded = true
+// Keeping is behind while it's looking, and from when a try is wanted until one succeeds.
+var behind_since: MonotonicTime? = none
 
 // Keeping has failed or been held up, and hasn't succeeded since.
 pub var is_in_trouble = false
@@ -43,26 +43,28 @@ live packing = new_packer(@mode == :on)
 
 // Switches keeping on, and returns what was kept before.
 pub fn start() -> Kept? {
-  @mode = :looking
+  (@mode, @behind_since) = (:looking, Clock.monotonic())
   contents = await kept_file.read()
   @is_in_trouble = contents is none
   @mode = if contents is none { :sparing } else { :on }
+  if @next_try is none { @behind_since = none }
   unpack(try contents)
 }
 
 pub fn note_work() {
-  @next_try = :new_work
+  want_try(:new_work)
   if @mode == :sparing { @mode = :on }
 }
 
 // This goes by frames, since a hidden tab has none, and has nothing new to keep.
 pub fn note_frame(is_paused: Bool) {
   @has_been_shown = true
-  if not is_paused and Clock.monotonic() - @last_try_at >= period { ask_for_try() }
+  if not is_paused and Clock.monotonic() - @last_try_at >= period { want_try(:routine) }
 }
 
-fn ask_for_try() {
-  if @next_try is none { @next_try = :routine }
+fn want_try(reason: Reason) {
+  if @next_try != :new_work { @next_try = reason }
+  if @behind_since is none { @behind_since = Clock.monotonic() }
 }
 
 // Makes one try. A stroke that isn't over is work too.
@@ -70,12 +72,14 @@ pub action keep(film: Film, is_paused: Bool, is_in_stroke: Bool) {
   queue if running
 
   if @next_try == :new_work or is_in_stroke { kept_file.stamp_new_work() }
-  (@next_try, @last_try_at, @has_last_try_succeeded) = (none, Clock.monotonic(), false)
+  (@next_try, @last_try_at) = (none, Clock.monotonic())
   contents = await @packing.pack(film, is_paused)
   match await kept_file.write(contents) {
     :written => {
-      (@has_last_try_succeeded, @is_in_trouble) = (true, false)
-      watch_for_holdup.restart()
+      @is_in_trouble = false
+
+      // Work that was done during this try gets the whole of `longest_holdup` for its own.
+      @behind_since = if @next_try is none { none } else { Clock.monotonic() }
     }
     :failed => @is_in_trouble = true
     :outdated => (@mode, @is_in_trouble) = (:outdated, false)
@@ -84,11 +88,10 @@ pub action keep(film: Film, is_paused: Bool, is_in_stroke: Bool) {
   await sleep(rest)
 }
 
-live is_behind = @next_try is not none or not @has_last_try_succeeded
-
 // This doesn't ask what keeping is waiting for, so it covers any cause.
 task watch_for_holdup {
-  run while @mode == :looking or (@mode == :on and @is_behind)
+  run while @behind_since is not none and @mode is :looking | :on
+  restart on @behind_since
 
   await sleep(longest_holdup)
   @is_in_trouble = true
@@ -99,5 +102,5 @@ task try_again {
   restart on @last_try_at
 
   await sleep(period)
-  ask_for_try()
+  want_try(:routine)
 }
