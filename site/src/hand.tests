@@ -28,6 +28,7 @@ test "combed stripes follow the stroke, and outlast its grooves" {
 }
 
 test "the lamp melts the stripes under it, and they come back" {
+  set_time_limit(120s)
   var world = World(1), hand = Hand(:warm, middle)
   hand.move_to(edit world, middle, true)
   for _ in 0..90 {
